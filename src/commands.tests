@@ -1,0 +1,23 @@
+fn range(text: Str) -> Range { ranges.parse(text) else panic("not a range") }
+
+test "ranges before `exclude` are allowed, and those after it are excluded" {
+  expect parse("set-policy lab allow 10.0.0.0/8 ::/0  exclude 10.1.0.0/16")
+    == :set_policy("lab", [range("10.0.0.0/8"), range("::/0")], [range("10.1.0.0/16")])
+  expect parse("set-policy lab allow ::1") == :set_policy("lab", [range("::1")], [])
+  expect parse("set-policy lab allow") == :set_policy("lab", [], [])
+}
+
+test "a malformed policy is refused" {
+  expect parse("set-policy lab 10.0.0.0/8") fails :bad_arguments
+  expect parse("set-policy Lab allow") fails :bad_name
+  expect parse("set-policy {"a".repeat(65)} allow") fails :bad_name
+  expect parse("set-policy lab allow 10.0.0.0/8 exlude 10.1.0.0/16") fails :bad_range
+  expect parse("set-policy lab allow ::/0 exclude ::1 allow ::2") fails :bad_range
+  expect parse("") fails :unknown_command
+}
+
+test "a policy may have 10,000 ranges in all" {
+  half = " ::1".repeat(5_000)
+  expect parse("set-policy lab allow{half} exclude{half}") succeeds
+  expect parse("set-policy lab allow{half} exclude{half} ::2") fails :too_many_ranges
+}

@@ -1,0 +1,50 @@
+// prefix-pusher --operators HOST:PORT [--data DIR]
+//
+// Pushes each tunnel peer the smallest set of prefixes that covers what its policy allows.
+// README.md describes the protocol.
+import cli
+import net
+import system
+import tasks
+import server/listener
+import server/saved_state
+import ./operators
+import ./refusal { Refusal }
+import ./state { database }
+
+data Options is cli.Cli {
+  operators: net.Address,  // where operators connect
+  data: cli.File?,         // the folder that holds the saved state (data by default)
+}
+
+// The exit code is 2 for a bad setting, 3 if the data is in use, 4 if it's damaged, and 1 for any
+// other failure.
+fn main() {
+  system.private_file_modes()
+  options = cli.read<Options>("prefix-pusher")
+  data: Path = options.data?.path() else "data"
+  with saved_state.Store = database.open_in(data) {
+    database.upkeep().run(() => serve_operators(options.operators))
+  }
+}
+
+fn serve_operators(address: net.Address) {
+  has_listened = listener.serve(
+    address.host,
+    address.port,
+    operators.options,
+    port => Console.line("operators on {address.line_with_port(port)}"),
+    connection => operators.handle_connection(edit connection),
+    send_goodbye,
+  )
+  if not has_listened { tasks.quit(1) }
+}
+
+// The listener calls this whenever a connection ends, unless its handler returned normally.
+fn send_goodbye(socket: net.Conn, reason: listener.EndReason) {
+  match reason {
+    :full => _ = Net.write(socket, Refusal.full.line())
+    :too_long => _ = Net.write(socket, Refusal.too_long.line())
+    :draining | :idle | :stopped(_) | :closed | :aborted => {}
+  }
+}

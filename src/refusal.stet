@@ -1,0 +1,14 @@
+// Why a client was refused. It's told `error` and the word.
+pub table Refusal | word: Str {
+  unknown_command | "unknown-command"
+  bad_arguments   | "bad-arguments"
+  bad_name        | "bad-name"
+  bad_range       | "bad-range"
+  too_many_ranges | "too-many-ranges"
+  too_long        | "too-long"
+  full            | "full"
+  not_saved       | "not-saved"
+  maybe_saved     | "maybe-saved"
+}
+
+pub fn Refusal.line(self) -> Text { "error {@word}\n" }
