@@ -1,11 +1,12 @@
 // prefix-pusher --operators HOST:PORT [--data DIR]
 //
 // Pushes each tunnel peer the smallest set of prefixes that covers what its policy allows.
-// README.md describes the protocol.
+// OPERATOR_TOKENS lists the operators, as NAME:TOKEN pairs. README.md describes the protocol.
 import cli
 import net
 import system
 import tasks
+import server/config
 import server/listener
 import server/saved_state
 import ./operators
@@ -22,19 +23,20 @@ data Options is cli.Cli {
 fn main() {
   system.private_file_modes()
   options = cli.read<Options>("prefix-pusher")
+  tokens = config.tokens_from_env("OPERATOR_TOKENS")
   data: Path = options.data?.path() else "data"
   with saved_state.Store = database.open_in(data) {
-    database.upkeep().run(() => serve_operators(options.operators))
+    database.upkeep().run(() => serve_operators(options.operators, tokens))
   }
 }
 
-fn serve_operators(address: net.Address) {
+fn serve_operators(address: net.Address, tokens: config.Tokens) {
   has_listened = listener.serve(
     address.host,
     address.port,
     operators.options,
     port => Console.line("operators on {address.line_with_port(port)}"),
-    connection => operators.handle_connection(edit connection),
+    connection => operators.handle_connection(edit connection, tokens),
     send_goodbye,
   )
   if not has_listened { tasks.quit(1) }

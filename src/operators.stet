@@ -2,6 +2,8 @@
 import error
 import logging
 import tasks
+import server/auth_throttle
+import server/config
 import server/listener
 import server/rules
 import ./commands { Command }
@@ -10,17 +12,37 @@ import ./refusal { Refusal }
 import ./state { database, State }
 
 // This fits the most ranges that a policy may have, at their longest.
+const max_login_size = 1_024
+const login_timeout = 10s
+const idle_timeout = 10m
 const max_line_size = 1 << 20
 
 pub const options: listener.Options = listener.Options {
   limits: tasks.Limits { cpu: :per_slice(10s), memory: 64 << 20 },
-  idle_timeout: 10m,
+  idle_timeout: login_timeout,
   request_read_timeout: 60s,
   shutdown_timeout: 4s,
   files_per_connection: 0,
 }
 
-pub fn handle_connection(edit connection: listener.Connection) {
+pub fn handle_connection(edit connection: listener.Connection, tokens: config.Tokens) {
+  connection.mark_idle()
+  login = connection.read_line(max_login_size).utf8_lossy()
+  ["login", token] = login.words().list() else return connection.send(Refusal.denied.line())
+  match auth_throttle.verify_token_text(connection.socket, token, tokens) {
+    :valid(operator) => {
+      connection.send("ok\n")
+      connection.idle_timeout = idle_timeout
+      with Log = logging.ExtraFields { fields: [("operator", "{operator}")] } {
+        answer_commands(edit connection)
+      }
+    }
+    :invalid => connection.send(Refusal.denied.line())
+    :try_later => connection.send(Refusal.try_later.line())
+  }
+}
+
+fn answer_commands(edit connection: listener.Connection) {
   loop {
     connection.mark_idle()
     line = connection.read_line(max_line_size)
@@ -40,6 +62,7 @@ fn run(command: Command) -> Text {
   match command {
     :set_policy(name, allowed, excluded) => {
       save(state => state.set_policy(name, Policy { allowed, excluded }))
+      logging.info("policy set", [("policy", "{name}")])
       "ok"
     }
   }

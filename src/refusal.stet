@@ -1,5 +1,7 @@
 // Why a client was refused. It's told `error` and the word.
 pub table Refusal | word: Str {
+  denied          | "denied"
+  try_later       | "try-later"
   unknown_command | "unknown-command"
   bad_arguments   | "bad-arguments"
   bad_name        | "bad-name"
