@@ -1,0 +1,149 @@
+// Turns address ranges into the smallest set of prefixes. The work is the same in both families.
+part proofs/prefixes
+
+import u128 { U128 }
+import ./spans { are_apart, is_in, one, Span }
+
+pub type HostBits = Int where 0 <= it <= 128
+
+// All the addresses that differ from `first` only in their lowest `host_bits` bits. So 10.0.0.0/8
+// has 24 host bits.
+pub data Prefix { first: U128, host_bits: HostBits }
+  where first.bit_and(host_mask(host_bits)) == u128.zero
+
+fn host_mask(bits: HostBits) -> U128 { u128.max_value.shr(128 - bits) }
+
+pub fn Prefix.last(self) -> U128 { @first.bit_or(host_mask(@host_bits)) }
+
+pub spec fn Prefix.holds(self, address: U128) -> Bool { @first <= address <= @last() }
+
+pub spec fn covers(prefixes: [Prefix], address: U128) -> Bool {
+  any prefix in prefixes { prefix.holds(address) }
+}
+
+// Each prefix ends before the next begins, so no two overlap.
+pub spec fn are_in_order(prefixes: [Prefix]) -> Bool {
+  every j in 0..prefixes.size {
+    every i in 0..j { prefixes[i].last() < prefixes[j].first }
+  }
+}
+
+// Every shorter prefix around this one would take in an address that the set doesn't cover.
+pub spec fn cannot_grow(prefix: Prefix, set: [Prefix]) -> Bool {
+  every wider: Prefix {
+    if wider.holds(prefix.first) and wider.host_bits > prefix.host_bits {
+      any address: U128 { wider.holds(address) and not covers(set, address) }
+    }
+  }
+}
+
+// Returns the prefixes of the addresses that are allowed and not excluded.
+pub fn smallest_cover(allowed: [Span], excluded: [Span]) -> List<Prefix> {
+  claim every address: U128 {
+    covers(result, address) == (is_in(allowed, address) and not is_in(excluded, address))
+  }
+
+  claim are_in_order(result)
+  claim every prefix in result { cannot_grow(prefix, result) }
+
+  reachable = spans.difference(allowed, excluded)
+  var prefixes = List<Prefix>()
+  for at, span in reachable {
+    invariant every address: U128 { covers(prefixes, address) == is_in(reachable[..at], address) }
+    invariant are_in_order(prefixes)
+    invariant every prefix in prefixes {
+      any i in 0..at { is_widest_in(prefix, reachable[i]) }
+    }
+
+    prefixes.append(split(span))
+  }
+
+  prove every prefix in prefixes { cannot_grow(prefix, prefixes) } by {
+    prove every i in 0..reachable.size {
+      if is_widest_in(prefix, reachable[i]) { cannot_grow(prefix, prefixes) }
+    } by {
+      widest_cannot_grow(prefix, prefixes, reachable, i)
+    }
+  }
+
+  prefixes
+}
+
+// Covers a span from its start, taking the widest prefix that fits each time.
+fn split(span: Span) -> List<Prefix> {
+  claim every address: U128 {
+    covers(result, address) == (span.first <= address <= span.last)
+  }
+
+  claim are_in_order(result)
+  claim every prefix in result { is_widest_in(prefix, span) }
+
+  var prefixes = List<Prefix>(), next = span.first
+  loop {
+    invariant span.first <= next <= span.last
+    invariant every address: U128 { covers(prefixes, address) == (span.first <= address < next) }
+    invariant are_in_order(prefixes)
+    invariant every prefix in prefixes { prefix.last() < next and is_widest_in(prefix, span) }
+
+    // No prefix within the span reaches across `next`.
+    invariant every other: Prefix {
+      if fits(other, span) and other.first < next { other.last() < next }
+    }
+
+    prefix = widest_at_start(Span { first: next, last: span.last })
+    prove every other: Prefix {
+      if fits(other, span) and prefix.holds(other.first) { other.last() <= prefix.last() }
+    } by {
+      prefixes_nest(prefix, other, other.first)
+      prefixes_nest(other, prefix, other.first)
+    }
+
+    prefixes.push(prefix)
+    if prefix.last() == span.last { return prefixes }
+    next = prefix.last().checked_add(one) else panic("it ends before the span does")
+  }
+}
+
+fn widest_at_start(span: Span) -> Prefix {
+  claim result.first == span.first and result.last() <= span.last
+  claim every other: Prefix {
+    if other.first == span.first and other.last() <= span.last {
+      other.host_bits <= result.host_bits
+    }
+  }
+
+  host_bits = min(alignment(span.first), most_host_bits(span))
+  prove every other: Prefix {
+    other.last().value() == other.first.value() + host_mask(other.host_bits).value()
+  } by {
+    last_is_a_sum(other.first, host_mask(other.host_bits))
+  }
+
+  Prefix { first: span.first, host_bits }
+}
+
+// Returns the most host bits that a prefix can have if it begins at `first`.
+fn alignment(first: U128) -> HostBits {
+  claim every bits: HostBits {
+    (bits <= result) == (first.bit_and(host_mask(bits)) == u128.zero)
+  } by {
+    zeros_and_mask(first, bits)
+  }
+
+  first.trailing_zeros()
+}
+
+// Returns the most host bits that a prefix can have without being larger than the span.
+fn most_host_bits(span: Span) -> HostBits {
+  claim every bits: HostBits {
+    (bits <= result) == (span.first.value() + host_mask(bits).value() <= span.last.value())
+  }
+
+  // Only the span of every address has a size that doesn't fit in 128 bits.
+  size = span.last.wrapping_sub(span.first).checked_add(one) else return 128
+  prove every bits: HostBits { (bits < size.bit_width()) == (host_mask(bits) < size) } by {
+    width_and_mask(size, bits)
+  }
+
+  size.bit_width() - 1
+}
