@@ -37,14 +37,18 @@ pub spec fn cannot_grow(prefix: Prefix, set: [Prefix]) -> Bool {
   }
 }
 
+// The lemmas below show what follows from this.
+pub spec fn is_smallest(set: [Prefix]) -> Bool {
+  are_in_order(set) and every prefix in set { cannot_grow(prefix, set) }
+}
+
 // Returns the prefixes of the addresses that are allowed and not excluded.
 pub fn smallest_cover(allowed: [Span], excluded: [Span]) -> List<Prefix> {
   claim every address: U128 {
     covers(result, address) == (is_in(allowed, address) and not is_in(excluded, address))
   }
 
-  claim are_in_order(result)
-  claim every prefix in result { cannot_grow(prefix, result) }
+  claim is_smallest(result)
 
   reachable = spans.difference(allowed, excluded)
   var prefixes = List<Prefix>()
@@ -146,4 +150,59 @@ fn most_host_bits(span: Span) -> HostBits {
   }
 
   size.bit_width() - 1
+}
+
+// A prefix holds just the addresses that share its leading bits, which is how a router reads it.
+pub proof fn holds_by_leading_bits(prefix: Prefix, address: U128) {
+  claim prefix.holds(address)
+    == (address.shr(prefix.host_bits) == prefix.first.shr(prefix.host_bits))
+
+  masks_grow(prefix.host_bits, prefix.host_bits)
+  block_by_mask(prefix.first, host_mask(prefix.host_bits), address)
+  shift_and_mask(prefix.first, address, prefix.host_bits)
+}
+
+pub proof fn no_two_overlap(set: [Prefix], i: Size, j: Size, address: U128) {
+  require is_smallest(set) and i < j < set.size
+  claim not (set[i].holds(address) and set[j].holds(address))
+}
+
+pub proof fn no_two_merge(set: [Prefix], i: Size, j: Size, merged: Prefix) {
+  require is_smallest(set) and i < j < set.size
+  claim not every address: U128 {
+    merged.holds(address) == (set[i].holds(address) or set[j].holds(address))
+  }
+
+  covered_prefix_is_inside(set, set[i], merged)
+  prove set[i].holds(set[i].first) and set[j].holds(set[j].first)
+}
+
+// No other way to cover the same addresses takes fewer prefixes, even if they may overlap.
+pub proof fn no_set_is_smaller(set: [Prefix], other: [Prefix]) {
+  require is_smallest(set)
+  require every address: U128 { covers(other, address) == covers(set, address) }
+  claim set.size <= other.size
+
+  // Each prefix of the set has one of the other's inside it, and they can't share one.
+  prove every prefix in set {
+    0 <= holder(other, prefix.first) < other.size
+      and other[holder(other, prefix.first)].holds(prefix.first)
+      and other[holder(other, prefix.first)].last() <= prefix.last()
+  } by {
+    prove prefix.holds(prefix.first) and covers(other, prefix.first)
+    covered_prefix_is_inside(set, prefix, other[holder(other, prefix.first)])
+  }
+
+  pigeonhole_in_range(set, prefix => holder(other, prefix.first), 0, other.size)
+}
+
+// The prefixes depend only on which addresses are covered, and not on how a policy lists them.
+pub proof fn same_addresses_same_prefixes(set: [Prefix], other: [Prefix]) {
+  require is_smallest(set) and is_smallest(other)
+  require every address: U128 { covers(other, address) == covers(set, address) }
+  claim every prefix in set { other.has(prefix) } by {
+    prove prefix.holds(prefix.first) and covers(other, prefix.first)
+    covered_prefix_is_inside(set, prefix, other[holder(other, prefix.first)])
+    covered_prefix_is_inside(other, other[holder(other, prefix.first)], prefix)
+  }
 }

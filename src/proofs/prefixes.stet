@@ -70,3 +70,35 @@ proof fn widest_cannot_grow(prefix: Prefix, set: [Prefix], reachable: [Span], at
     }
   }
 }
+
+// The position of the first prefix that holds the address, or -1.
+spec fn holder(set: [Prefix], address: U128) -> Int {
+  set.find_where(prefix => prefix.holds(address)) else -1
+}
+
+proof fn covered_prefix_is_inside(set: [Prefix], member: Prefix, inner: Prefix) {
+  require cannot_grow(member, set)
+  claim if inner.holds(member.first)
+      and (every address: U128 {
+        if inner.holds(address) { covers(set, address) }
+      }) {
+    inner.host_bits <= member.host_bits
+      and inner.first == member.first
+      and inner.last() <= member.last()
+  }
+
+  prefixes_nest(member, inner, member.first)
+}
+
+proof fn block_by_mask(first: U128, mask: U128, address: U128) {
+  claim if is_mask(mask) and first.bit_and(mask) == u128.zero {
+    (first <= address <= first.bit_or(mask)) == (address.bit_or(mask) == first.bit_or(mask))
+  } by bits
+}
+
+proof fn shift_and_mask(a: U128, b: U128, bits: HostBits) {
+  claim (a.shr(bits) == b.shr(bits))
+      == (a.bit_or(host_mask(bits)) == b.bit_or(host_mask(bits))) by {
+    cases bits
+  }
+}
