@@ -1,6 +1,8 @@
 // These tests run the real main on a simulated network, disk and clock.
+import tasks
 import server/scenarios {
-  checkpoint, close, send_sigterm, set_disk_fault, stored_rows, wait, write_bytes,
+  checkpoint, close, connect_to, count_writes_containing, power_loss, start, send_sigterm,
+  set_disk_fault, stored_rows, wait, write_bytes,
 }
 
 with scenarios
@@ -16,7 +18,9 @@ fn with_server(scenario: fn()) {
   })
 }
 
+// Opens the connection afresh, as an operator.
 fn log_in(connection: Str) {
+  connect_to(connection, 8090)
   expect send(connection, "login {operator_token}\n") == "ok\n"
 }
 
@@ -28,10 +32,15 @@ fn send(connection: Str, text: Str) -> Text {
 // Sends a command as an operator, and returns the reply without its line ending.
 fn command(line: Str) -> Text { send("operator", "{line}\n").trim_end() }
 
+// Returns the new peer's token.
+fn add_peer(name: Str, policy: Str) -> Text {
+  command("add-peer {name} {policy}").strip_prefix("ok ") else panic("the peer wasn't added")
+}
+
 test "a refused command leaves the connection open, and an unknown one closes it" {
   with_server(() => {
     expect command("set-policy lab allow 10.0.0.1/8") == "error bad-range"
-    expect command("set-policy lab allow 10.0.0.0/8") == "ok"
+    expect command("set-policy lab allow 10.0.0.0/8") == "ok 0"
 
     reply = write_bytes("operator", "help\nset-policy lab allow\n", 1s)
     expect reply.bytes() == "error unknown-command\n"
@@ -44,13 +53,13 @@ test "a change that can't be saved is refused" {
     set_disk_fault(:full)
     expect command("set-policy lab allow ::/0") == "error not-saved"
     set_disk_fault(:ok)
-    expect command("set-policy lab allow ::/0") == "ok"
+    expect command("set-policy lab allow ::/0") == "ok 0"
   })
 }
 
 test "a shutdown doesn't wait for an idle client" {
   with_server(() => {
-    expect command("set-policy lab allow") == "ok"
+    expect command("set-policy lab allow") == "ok 0"
     since = checkpoint()
     send_sigterm()
     expect since.exit_codes() == [0]
@@ -72,8 +81,8 @@ test "the log says who changed a policy, and never has their token" {
   with_server(() => {
     since = checkpoint()
     log_in("second")
-    expect send("second", "set-policy lab allow ::/0\n") == "ok\n"
-    expect since.was_logged(`policy set policy="lab" operator="ann"`)
+    expect send("second", "set-policy lab allow ::/0\n") == "ok 0\n"
+    expect since.was_logged(`policy set policy="lab" prefixes=1 touched=0 operator="ann"`)
     expect since.places_reached(operator_token) == []
   })
 }
@@ -84,5 +93,97 @@ test "a policy whose line was cut off isn't saved without its exclusions" {
     close("operator")
     wait(1s)
     expect stored_rows("policies").is_empty()
+  })
+}
+
+test "a policy and its prefixes survive a power failure" {
+  with_server(() => {
+    ranges = "allow fd00::/8 10.0.0.0/8 exclude 10.64.0.0-10.127.255.254"
+    expect command("get-policy lab") == "error no-such-policy"
+    expect command("set-policy lab {ranges}") == "ok 0"
+
+    power_loss()
+    start([])
+    log_in("operator")
+    expect command("get-policy lab") == "ok {ranges}"
+    expect command("get-prefixes lab") == "ok 10.0.0.0/10 10.127.255.255/32 10.128.0.0/9 fd00::/8"
+  })
+}
+
+test "a policy that comes to too many prefixes is refused, and the old one stays" {
+  with_server(() => {
+    expect command("set-policy lab allow ::1") == "ok 0"
+
+    // Each of these ranges takes 112 prefixes.
+    wide = List.filled_by(900, i => "{i}::1-{i}:ffff:ffff:ffff:ffff:ffff:ffff:ffff").join(" ")
+    expect command("set-policy lab allow {wide}") == "error too-many-prefixes"
+    expect command("get-prefixes lab") == "ok ::1/128"
+  })
+}
+
+test "peers are added, moved and removed, and a policy stays while one has it" {
+  with_server(() => {
+    expect command("add-peer ada lab") == "error no-such-policy"
+    for name in ["lab", "office"] { expect command("set-policy {name} allow ::1") == "ok 0" }
+    expect add_peer("bo", "lab") != add_peer("ada", "lab")
+    expect command("add-peer ada office") == "error exists"
+    expect command("move-peer cy office") == "error no-such-peer"
+    expect command("move-peer ada attic") == "error no-such-policy"
+    expect command("move-peer ada") == "error bad-arguments"
+    expect command("move-peer ada office") == "ok 0"
+    expect command("list-peers") == "ok ada=office bo=lab"
+
+    expect command("remove-policy lab") == "error in-use"
+    expect command("remove-peer bo") == "ok"
+    expect command("remove-peer bo") == "error no-such-peer"
+    expect command("remove-policy lab") == "ok"
+    expect command("remove-policy lab") == "error no-such-policy"
+    expect command("list-policies") == "ok office"
+  })
+}
+
+test "the log names every peer whose prefixes a change touched, and no other" {
+  with_server(() => {
+    for name in ["lab", "office"] { expect command("set-policy {name} allow ::/0") == "ok 0" }
+    members = List.filled_by(17, i => "{i}-".pad_end(64, 'x'))
+    for name in members { _ = add_peer(name, "lab") }
+    _ = add_peer("outsider", "office")
+
+    since = checkpoint()
+    expect command("set-policy lab allow ::/1 8000::/1") == "ok 0"
+    expect not since.was_logged("peers touched")
+    expect command("set-policy lab allow ::/1") == "ok 17"
+    expect members.all(name => since.was_logged(name)) and not since.was_logged("outsider")
+    expect command("move-peer outsider lab") == "ok 1"
+    expect since.was_logged(`peer moved peer="outsider" policy="lab" touched=1`)
+  })
+}
+
+test "a peer's token is neither saved nor logged" {
+  with_server(() => {
+    since = checkpoint()
+    expect command("set-policy lab allow") == "ok 0"
+    token = add_peer("ada", "lab")
+    expect token.size == 32
+    expect count_writes_containing(token) == 0 and since.places_reached(token) == []
+  })
+}
+
+test "when a policy is removed just as a peer is given it, only one of the two happens" {
+  with_server(() => {
+    expect command("set-policy lab allow") == "ok 0"
+    log_in("second")
+    (removed, added) = simulate(
+      only: [],
+      () => tasks.all(
+        () => command("remove-policy lab"),
+        () => send("second", "add-peer ada lab\n"),
+      ),
+    )
+    if removed == "ok" {
+      expect added == "error no-such-policy\n"
+    } else {
+      expect removed == "error in-use" and command("list-peers") == "ok ada=lab"
+    }
   })
 }

@@ -1,4 +1,5 @@
 // Handles an operator's connection. A change gets its reply only once it's safely on disk.
+import cores
 import error
 import logging
 import tasks
@@ -7,29 +8,33 @@ import server/config
 import server/listener
 import server/rules
 import ./commands { Command }
+import ./names { Name }
 import ./policies { Policy }
+import ./ranges { Family, Range }
 import ./refusal { Refusal }
-import ./state { database, State }
+import ./state { database, Peer, State }
+import ./tokens
 
 // This fits the most ranges that a policy may have, at their longest.
+const max_prefixes = 100_000
 const max_login_size = 1_024
 const login_timeout = 10s
 const idle_timeout = 10m
 const max_line_size = 1 << 20
 
 pub const options: listener.Options = listener.Options {
-  limits: tasks.Limits { cpu: :per_slice(10s), memory: 64 << 20 },
+  limits: tasks.Limits { cpu: :per_slice(10s), memory: 256 << 20 },
   idle_timeout: login_timeout,
   request_read_timeout: 60s,
   shutdown_timeout: 4s,
   files_per_connection: 0,
 }
 
-pub fn handle_connection(edit connection: listener.Connection, tokens: config.Tokens) {
+pub fn handle_connection(edit connection: listener.Connection, operators: config.Tokens) {
   connection.mark_idle()
   login = connection.read_line(max_login_size).utf8_lossy()
   ["login", token] = login.words().list() else return connection.send(Refusal.denied.line())
-  match auth_throttle.verify_token_text(connection.socket, token, tokens) {
+  match auth_throttle.verify_token_text(connection.socket, token, operators) {
     :valid(operator) => {
       connection.send("ok\n")
       connection.idle_timeout = idle_timeout
@@ -46,7 +51,7 @@ fn answer_commands(edit connection: listener.Connection) {
   loop {
     connection.mark_idle()
     line = connection.read_line(max_line_size)
-    reply = run(commands.parse(line)) catch refusal {
+    words = run(commands.parse(line)) catch refusal {
       connection.send(refusal.line())
 
       // The client may be speaking another protocol, so its later lines mustn't run as commands.
@@ -54,18 +59,81 @@ fn answer_commands(edit connection: listener.Connection) {
       continue
     }
 
-    connection.send("{reply}\n")
+    connection.send("{(["ok"] + words).join(" ")}\n")
   }
 }
 
-fn run(command: Command) -> Text {
+// Returns the words that follow `ok` in the reply.
+fn run(command: Command) -> List<Text> {
   match command {
     :set_policy(name, allowed, excluded) => {
-      save(state => state.set_policy(name, Policy { allowed, excluded }))
-      logging.info("policy set", [("policy", "{name}")])
-      "ok"
+      policy = compute_policy(allowed, excluded)
+      touched = save(state => state.set_policy(name, policy))
+      log_policy_change(name, policy, touched)
+      ["{touched.size}"]
     }
+    :get_policy(name) => {
+      policy = database.state().policy(name)
+      ["allow"]
+        + policy.allowed.map(Range.notation)
+        + ["exclude"]
+        + policy.excluded.map(Range.notation)
+    }
+    :get_prefixes(name) => {
+      policy = database.state().policy(name)
+      Family.all.flat_map(family => policy.prefixes(family).map(prefix => family.cidr(prefix)))
+    }
+    :remove_policy(name) => {
+      save(state => state.remove_policy(name))
+      logging.info("policy removed", [("policy", "{name}")])
+      []
+    }
+    :list_policies => database.state().policy_names().map(name => "{name}")
+    :add_peer(name, policy) => {
+      token = tokens.generate()
+      peer = Peer { policy, token_hash: tokens.hash(token) }
+      save(state => state.add_peer(name, peer))
+      logging.info("peer added", [("peer", "{name}"), ("policy", "{policy}")])
+      [token]
+    }
+    :move_peer(name, policy) => {
+      touched = if save(state => state.move_peer(name, policy)) { 1 } else { 0 }
+      logging.info("peer moved", [
+        ("peer", "{name}"),
+        ("policy", "{policy}"),
+        ("touched", "{touched}"),
+      ])
+      ["{touched}"]
+    }
+    :remove_peer(name) => {
+      save(state => state.remove_peer(name))
+      logging.info("peer removed", [("peer", "{name}")])
+      []
+    }
+    :list_peers => database.state().assignments().map(((name, policy)) => "{name}={policy}")
   }
+}
+
+fn log_policy_change(name: Name, policy: Policy, touched: [Name]) {
+  logging.info("policy set", [
+    ("policy", "{name}"),
+    ("prefixes", "{policy.prefix_count()}"),
+    ("touched", "{touched.size}"),
+  ])
+
+  // The log cuts a field short at 1,000 bytes, which 15 names never reach.
+  for some_peers in touched.chunks(15) {
+    logging.info("peers touched", [("policy", "{name}"), ("peers", "{some_peers.join(" ")}")])
+  }
+}
+
+// A large policy takes a while, so it's worked out on another thread, where it holds up no peer.
+fn compute_policy(allowed: List<Range>, excluded: List<Range>) -> Frozen<Policy> {
+  cores.compute(() => {
+    policy = Policy(allowed, excluded)
+    if policy.prefix_count() > max_prefixes { fail Refusal.too_many_prefixes }
+    Frozen.of(policy)
+  }) else fail Refusal.try_later
 }
 
 // Runs `apply` on a draft of the State, and waits until its edits are on disk.

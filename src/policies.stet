@@ -1,4 +1,70 @@
-// What a peer may reach.
-import ./ranges { Range }
+// What a peer may reach: the ranges that an operator gave, and the prefixes that they come to.
+import u128 { U128 }
+import ./prefixes { covers, is_smallest, Prefix }
+import ./ranges { Family, Range }
+import ./spans { is_in, Span }
 
-pub data Policy { allowed: List<Range>, excluded: List<Range> }
+pub type Policy {
+  pub readonly allowed: List<Range>,
+  pub readonly excluded: List<Range>,
+  ipv4: List<Prefix>,
+  ipv6: List<Prefix>,
+}
+  claim is_right_set(@ipv4, :ipv4, @allowed, @excluded)
+  claim is_right_set(@ipv6, :ipv6, @allowed, @excluded)
+
+pub spec fn is_listed(listed: [Range], family: Family, address: U128) -> Bool {
+  any range in listed {
+    range.family == family and range.span.first <= address <= range.span.last
+  }
+}
+
+pub spec fn is_right_set(
+  set: [Prefix],
+  family: Family,
+  allowed: [Range],
+  excluded: [Range],
+) -> Bool {
+  is_smallest(set) and every address: U128 {
+    covers(set, address)
+      == (is_listed(allowed, family, address) and not is_listed(excluded, family, address))
+  }
+}
+
+pub fn Policy.new(take allowed: List<Range>, take excluded: List<Range>) -> Policy {
+  claim result.allowed == allowed and result.excluded == excluded
+
+  ipv4 = prefixes.smallest_cover(spans_of(allowed, :ipv4), spans_of(excluded, :ipv4))
+  ipv6 = prefixes.smallest_cover(spans_of(allowed, :ipv6), spans_of(excluded, :ipv6))
+  Policy { allowed, excluded, ipv4, ipv6 }
+}
+
+fn spans_of(listed: [Range], family: Family) -> List<Span> {
+  claim every address: U128 { is_in(result, address) == is_listed(listed, family, address) }
+
+  listed.filter(range => range.family == family).map(range => range.span)
+}
+
+pub fn Policy.prefixes(self, family: Family) -> [Prefix] {
+  claim is_right_set(result, family, @allowed, @excluded)
+
+  match family {
+    :ipv4 => @ipv4
+    :ipv6 => @ipv6
+  }
+}
+
+pub fn Policy.prefix_count(self) -> Int { @ipv4.size + @ipv6.size }
+
+pub fn Policy.has_same_prefixes(self, other: Policy) -> Bool {
+  @ipv4 == other.ipv4 and @ipv6 == other.ipv6
+}
+
+pub data SavedPolicy { allowed: List<Range>, excluded: List<Range> }
+
+// Only the ranges are saved, and the prefixes are worked out again at startup.
+pub Policy is StandIn {
+  fn stand_in(self) -> SavedPolicy { SavedPolicy { allowed: @allowed, excluded: @excluded } }
+
+  fn from_stand_in(take saved: SavedPolicy) -> Policy? { Policy(saved.allowed, saved.excluded) }
+}

@@ -108,7 +108,7 @@ fn split(span: Span) -> List<Prefix> {
   }
 }
 
-fn widest_at_start(span: Span) -> Prefix {
+pub fn widest_at_start(span: Span) -> Prefix {
   claim result.first == span.first and result.last() <= span.last
   claim every other: Prefix {
     if other.first == span.first and other.last() <= span.last {

@@ -1,6 +1,7 @@
 // Address ranges in either family, and how they're written.
 import addr { Addr }
 import u128 { U128 }
+import ./prefixes { Prefix }
 import ./spans { Span }
 
 pub table Family | bits: Int {
@@ -8,7 +9,7 @@ pub table Family | bits: Int {
   ipv6           | 128
 }
 
-pub data Range { family: Family, span: Span }
+pub data Range { family: Family, span: Span } where span.last.bit_width() <= family.bits
 
 // Reads an address, a prefix such as 10.0.0.0/8, or two addresses joined by a dash. A prefix with
 // bits set after its length is refused, since that slip could take in far more than was meant.
@@ -30,17 +31,15 @@ fn between(first: Addr, last: Addr) -> Range? {
 // Returns the range as an address or a prefix if it is one, and otherwise as its two ends.
 pub fn Range.notation(self) -> Text {
   Span { first, last } = @span
-  start = @family.address(first)
-  if first == last { return "{start}" }
+  if first == last { return "{@family.address(first)}" }
+  prefix = prefixes.widest_at_start(@span)
+  if prefix.last() == last { return @family.cidr(prefix) }
+  "{@family.address(first)}-{@family.address(last)}"
+}
 
-  host_mask = first.bit_xor(last)
-  is_prefix =
-    host_mask.count_ones() == host_mask.bit_width() and first.bit_and(host_mask) == u128.zero
-  if is_prefix {
-    "{start}/{@family.bits - host_mask.bit_width()}"
-  } else {
-    "{start}-{@family.address(last)}"
-  }
+// Returns the prefix as a router takes it, such as 10.0.0.0/8.
+pub fn Family.cidr(self, prefix: Prefix) -> Text {
+  "{@address(prefix.first)}/{@bits - prefix.host_bits}"
 }
 
 fn family_of(address: Addr) -> Family {

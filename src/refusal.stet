@@ -1,16 +1,21 @@
 // Why a client was refused. It's told `error` and the word.
-pub table Refusal | word: Str {
-  denied          | "denied"
-  try_later       | "try-later"
-  unknown_command | "unknown-command"
-  bad_arguments   | "bad-arguments"
-  bad_name        | "bad-name"
-  bad_range       | "bad-range"
-  too_many_ranges | "too-many-ranges"
-  too_long        | "too-long"
-  full            | "full"
-  not_saved       | "not-saved"
-  maybe_saved     | "maybe-saved"
+pub table Refusal   | word: Str {
+  denied            | "denied"
+  try_later         | "try-later"
+  unknown_command   | "unknown-command"
+  bad_arguments     | "bad-arguments"
+  bad_name          | "bad-name"
+  bad_range         | "bad-range"
+  too_many_ranges   | "too-many-ranges"
+  too_many_prefixes | "too-many-prefixes"
+  no_such_policy    | "no-such-policy"
+  no_such_peer      | "no-such-peer"
+  exists            | "exists"
+  in_use            | "in-use"
+  too_long          | "too-long"
+  full              | "full"
+  not_saved         | "not-saved"
+  maybe_saved       | "maybe-saved"
 }
 
 pub fn Refusal.line(self) -> Text { "error {@word}\n" }

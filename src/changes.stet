@@ -1,0 +1,52 @@
+// The change that takes a peer from one set of prefixes to another, in one family.
+import ./prefixes { are_in_order, Prefix }
+
+pub data Change { removed: List<Prefix>, added: List<Prefix> }
+
+pub fn Change.is_empty(self) -> Bool { @removed.is_empty() and @added.is_empty() }
+
+pub fn between(before: [Prefix], after: [Prefix]) -> Change {
+  proved require are_in_order(before) and are_in_order(after)
+
+  // Applying it gives the new set.
+  claim every prefix: Prefix {
+    after.has(prefix)
+      == ((before.has(prefix) and not result.removed.has(prefix)) or result.added.has(prefix))
+  }
+
+  // It has nothing needless, so a route that stays is never disturbed.
+  claim every prefix in result.removed { before.has(prefix) and not after.has(prefix) }
+  claim every prefix in result.added { after.has(prefix) and not before.has(prefix) }
+  claim are_in_order(result.removed) and are_in_order(result.added)
+  claim result.is_empty()
+    == (before.all(prefix => after.has(prefix)) and after.all(prefix => before.has(prefix)))
+
+  Change { removed: without(before, after), added: without(after, before) }
+}
+
+// Returns the prefixes of `set` that aren't in `other`, by one pass through both.
+fn without(set: [Prefix], other: [Prefix]) -> List<Prefix> {
+  proved require are_in_order(set) and are_in_order(other)
+  claim every prefix: Prefix {
+    result.has(prefix) == (set.has(prefix) and not other.has(prefix))
+  }
+
+  claim are_in_order(result)
+
+  var kept = List<Prefix>(), next: Size = 0
+  for at, prefix in set {
+    invariant every any_prefix: Prefix {
+      kept.has(any_prefix) == (set[..at].has(any_prefix) and not other.has(any_prefix))
+    }
+
+    invariant are_in_order(kept)
+    invariant next <= other.size and every i in 0..next {
+      at < set.size and other[i].first < set[at].first or at == set.size
+    }
+
+    while next < other.size and other[next].first < prefix.first { next += 1 }
+    if other.get(next) != prefix { kept.push(prefix) }
+  }
+
+  kept
+}

@@ -1,0 +1,9 @@
+// The tokens that peers sign in with. Only their hashes are saved.
+import codec
+import sha256
+
+pub type TokenHash = [u8; 32]
+
+pub fn generate() -> Text { codec.hex(Random.bytes(16)) }
+
+pub fn hash(token: Str) -> TokenHash { sha256.sha256(token) }
