@@ -1,4 +1,4 @@
-// prefix-pusher --operators HOST:PORT [--data DIR]
+// prefix-pusher --peers HOST:PORT --operators HOST:PORT [--data DIR]
 //
 // Pushes each tunnel peer the smallest set of prefixes that covers what its policy allows.
 // OPERATOR_TOKENS lists the operators, as NAME:TOKEN pairs. README.md describes the protocol.
@@ -10,10 +10,12 @@ import server/config
 import server/listener
 import server/saved_state
 import ./operators
+import ./peers
 import ./refusal { Refusal }
 import ./state { database }
 
 data Options is cli.Cli {
+  peers: net.Address,      // where peers connect
   operators: net.Address,  // where operators connect
   data: cli.File?,         // the folder that holds the saved state (data by default)
 }
@@ -26,8 +28,25 @@ fn main() {
   tokens = config.tokens_from_env("OPERATOR_TOKENS")
   data: Path = options.data?.path() else "data"
   with saved_state.Store = database.open_in(data) {
-    database.upkeep().run(() => serve_operators(options.operators, tokens))
+    database.upkeep().run(() => {
+      _ = tasks.all(
+        () => serve_peers(options.peers),
+        () => serve_operators(options.operators, tokens),
+      )
+    })
   }
+}
+
+fn serve_peers(address: net.Address) {
+  has_listened = listener.serve(
+    address.host,
+    address.port,
+    peers.options,
+    port => Console.line("peers on {address.line_with_port(port)}"),
+    connection => peers.handle_connection(edit connection),
+    send_goodbye,
+  )
+  if not has_listened { tasks.quit(1) }
 }
 
 fn serve_operators(address: net.Address, tokens: config.Tokens) {

@@ -11,7 +11,13 @@ const operator_token = "0123456789abcdef-ann"
 
 // Starts the server, signs in on the connection that `command` uses, and runs `scenario`.
 fn with_server(scenario: fn()) {
-  settings = ["--operators", "127.0.0.1:8090", "OPERATOR_TOKENS=ann:{operator_token}"]
+  settings = [
+    "--peers",
+    "127.0.0.1:7000",
+    "--operators",
+    "127.0.0.1:8090",
+    "OPERATOR_TOKENS=ann:{operator_token}",
+  ]
   scenarios.run(main, settings: settings.map(setting => setting[..]), () => {
     log_in("operator")
     scenario()
@@ -36,6 +42,14 @@ fn command(line: Str) -> Text { send("operator", "{line}\n").trim_end() }
 fn add_peer(name: Str, policy: Str) -> Text {
   command("add-peer {name} {policy}").strip_prefix("ok ") else panic("the peer wasn't added")
 }
+
+// Opens a connection afresh as the peer `name`, and returns what it's sent.
+fn connect_peer(name: Str, token: Str) -> Text {
+  connect_to(name, 7000)
+  send(name, "login {name} {token}\n")
+}
+
+fn receive(connection: Str) -> Text { send(connection, "") }
 
 test "a refused command leaves the connection open, and an unknown one closes it" {
   with_server(() => {
@@ -185,5 +199,47 @@ test "when a policy is removed just as a peer is given it, only one of the two h
     } else {
       expect removed == "error in-use" and command("list-peers") == "ok ada=lab"
     }
+  })
+}
+
+test "a peer gets its whole set each time that it connects, even if that's empty" {
+  with_server(() => {
+    expect command("set-policy lab allow") == "ok 0"
+    token = add_peer("ada", "lab")
+    expect connect_peer("ada", token) == "set\nend 1\n"
+
+    close("ada")
+    expect command("set-policy lab allow fd00::/8 10.0.0.0/8 exclude 10.64.0.0/10") == "ok 1"
+    whole_set = "set\nadd 10.0.0.0/10\nadd 10.128.0.0/9\nadd fd00::/8\nend 1\n"
+    expect connect_peer("ada", token) == whole_set
+    expect send("ada", "ack 1\n") == ""
+    expect connect_peer("ada", token) == whole_set
+  })
+}
+
+test "a token only works for its own peer, and gives no operator's rights" {
+  with_server(() => {
+    expect command("set-policy lab allow ::/0") == "ok 0"
+    (token, _) = (add_peer("ada", "lab"), add_peer("bo", "lab"))
+    for name in ["bo", "nobody", "ADA"] { expect connect_peer(name, token) == "error denied\n" }
+    for wrong in ["", operator_token] { expect connect_peer("ada", wrong) == "error denied\n" }
+    expect send("stranger", "login {token}\n") == "error denied\n"
+
+    _ = connect_peer("ada", token)
+    expect send("ada", "ack 1\nset-policy lab allow\n") == "error unexpected\n"
+    expect command("get-prefixes lab") == "ok ::/0"
+  })
+}
+
+test "a peer that doesn't acknowledge its set is disconnected, and one that does may stay silent" {
+  with_server(() => {
+    expect command("set-policy lab allow") == "ok 0"
+    for name in ["ada", "bo", "cy"] { _ = connect_peer(name, add_peer(name, "lab")) }
+    expect send("ada", "ack 1\n") == ""
+    expect send("bo", "ack 2\n") == "error unexpected\n"
+    wait(30s)
+    expect receive("cy") == "error no-ack\n"
+    wait(1h)
+    expect not write_bytes("ada", "", 1s).is_closed()
   })
 }

@@ -12,6 +12,8 @@ pub table Refusal   | word: Str {
   no_such_peer      | "no-such-peer"
   exists            | "exists"
   in_use            | "in-use"
+  no_ack            | "no-ack"
+  unexpected        | "unexpected"
   too_long          | "too-long"
   full              | "full"
   not_saved         | "not-saved"

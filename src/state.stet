@@ -11,6 +11,8 @@ const max_peers = 100_000
 
 pub data Peer { policy: Name, token_hash: TokenHash }
 
+pub data Credentials { name: Name, token_hash: TokenHash }
+
 pub data PeerIndexes { policy: store.Index<Name> }
 
 pub PeerIndexes is store.Indexes<Name, Peer> {
@@ -70,6 +72,13 @@ pub fn State.remove_policy(edit self, name: Name) {
 fn State.is_in_use(self, policy: Name) -> Bool { @peers.count_by(it => it.policy, policy) > 0 }
 
 // ## Peers
+
+// Returns a peer's policy, or none if there's no such peer or that isn't its token.
+pub fn State.policy_for(self, credentials: Credentials) -> Frozen<Policy>? {
+  peer = try @peers.get(credentials.name)
+  if peer.token_hash != credentials.token_hash { return none }
+  @policies.get(peer.policy) else panic("a policy stays while any peer has it")
+}
 
 // Returns each peer's name, and its policy's.
 pub fn State.assignments(self) -> List<(Name, Name)> {

@@ -1,0 +1,92 @@
+// Handles a peer's connection. README.md describes what's sent on it.
+import logging
+import tasks
+import server/auth_throttle
+import server/listener
+import ./names { Name }
+import ./policies { Policy }
+import ./prefixes { Prefix }
+import ./ranges { Family }
+import ./refusal { Refusal }
+import ./state { Credentials, database }
+import ./tokens
+
+const max_line_size = 256
+const login_timeout = 10s
+const ack_timeout = 30s
+const batch_size = 16 << 10  // An update is written out in pieces of about this many bytes.
+
+pub const options: listener.Options = listener.Options {
+  limits: tasks.Limits { cpu: :per_slice(10s), memory: 32 << 20 },
+  idle_timeout: login_timeout,
+  request_read_timeout: 10s,
+  shutdown_timeout: 4s,
+  files_per_connection: 0,
+  memory_per_connection: 64 << 10,
+}
+
+pub fn handle_connection(edit connection: listener.Connection) {
+  connection.mark_idle()
+  login = connection.read_line(max_line_size).utf8_lossy()
+  ["login", word, token] = login.words().list() else return connection.send(Refusal.denied.line())
+  name = Name.of(word) else return connection.send(Refusal.denied.line())
+  credentials = Credentials { name, token_hash: tokens.hash(token) }
+  source = auth_throttle.from_conn(connection.socket).unless_long_token_text(token)
+  match auth_throttle.attempt(source, () => database.state().policy_for(credentials)) {
+    :valid(policy) => with Log = logging.ExtraFields { fields: [("peer", "{name}")] } {
+      logging.info("peer connected")
+      push_updates(edit connection, policy) catch Refusal(refusal) {
+        logging.warn("peer disconnected", [("reason", "{refusal.word}")])
+        connection.send(refusal.line())
+      }
+    }
+    :invalid => connection.send(Refusal.denied.line())
+    :try_later => connection.send(Refusal.try_later.line())
+  }
+}
+
+fn push_updates(edit connection: listener.Connection, policy: Policy) {
+  send_whole_set(edit connection, policy)
+  end_update(edit connection, 1)
+
+  connection.mark_idle()
+  connection.idle_timeout = forever  // TCP keepalive finds a peer that has gone.
+  _ = connection.read_line(max_line_size)
+  fail Refusal.unexpected
+}
+
+fn send_whole_set(edit connection: listener.Connection, policy: Policy) {
+  var batch = "set\n"
+  for family in Family.all {
+    add_lines(edit connection, edit batch, "add", family, policy.prefixes(family))
+  }
+
+  connection.send(batch)
+}
+
+// Adds a line to `batch` for each prefix, and sends the batch whenever it's full.
+fn add_lines(
+  edit connection: listener.Connection,
+  edit batch: Text,
+  verb: Str,
+  family: Family,
+  set: [Prefix],
+) {
+  for prefix in set {
+    batch.add("{verb} {family.cidr(prefix)}\n")
+    if batch.size >= batch_size {
+      connection.send(batch)
+      batch.clear()
+    }
+  }
+}
+
+// Ends an update, and waits until the peer says that it has applied it. If it doesn't, nobody knows
+// which set it has, so the connection has to end. The peer then reconnects and gets its whole set.
+fn end_update(edit connection: listener.Connection, number: Int) {
+  connection.send("end {number}\n")
+  connection.mark_idle()
+  connection.idle_timeout = ack_timeout
+  reply = connection.read_line(max_line_size) catch :idle { fail Refusal.no_ack }
+  if reply != "ack {number}" { fail Refusal.unexpected }
+}
