@@ -3,8 +3,6 @@ import ./prefixes { are_in_order, Prefix }
 
 pub data Change { removed: List<Prefix>, added: List<Prefix> }
 
-pub fn Change.is_empty(self) -> Bool { @removed.is_empty() and @added.is_empty() }
-
 pub fn between(before: [Prefix], after: [Prefix]) -> Change {
   proved require are_in_order(before) and are_in_order(after)
 
@@ -18,8 +16,6 @@ pub fn between(before: [Prefix], after: [Prefix]) -> Change {
   claim every prefix in result.removed { before.has(prefix) and not after.has(prefix) }
   claim every prefix in result.added { after.has(prefix) and not before.has(prefix) }
   claim are_in_order(result.removed) and are_in_order(result.added)
-  claim result.is_empty()
-    == (before.all(prefix => after.has(prefix)) and after.all(prefix => before.has(prefix)))
 
   Change { removed: without(before, after), added: without(after, before) }
 }

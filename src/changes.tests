@@ -13,7 +13,8 @@ test "a prefix that only gets wider is removed and added, and its neighbors are 
 }
 
 test "the same addresses make no change, however they're listed" {
-  expect between(set_of([(1, 12)]), set_of([(7, 12), (1, 9), (3, 3)])).is_empty()
+  expect between(set_of([(1, 12)]), set_of([(7, 12), (1, 9), (3, 3)]))
+    == Change { removed: [], added: [] }
 }
 
 test "a change is what each set has and the other lacks" (

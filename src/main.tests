@@ -49,6 +49,14 @@ fn connect_peer(name: Str, token: Str) -> Text {
   send(name, "login {name} {token}\n")
 }
 
+// Adds a peer, connects it and acknowledges its set. Returns its token.
+fn join(name: Str, policy: Str) -> Text {
+  token = add_peer(name, policy)
+  expect connect_peer(name, token).ends_with("end 1\n")
+  expect send(name, "ack 1\n") == ""
+  token
+}
+
 fn receive(connection: Str) -> Text { send(connection, "") }
 
 test "a refused command leaves the connection open, and an unknown one closes it" {
@@ -241,5 +249,79 @@ test "a peer that doesn't acknowledge its set is disconnected, and one that does
     expect receive("cy") == "error no-ack\n"
     wait(1h)
     expect not write_bytes("ada", "", 1s).is_closed()
+  })
+}
+
+test "a change sends only what to add and remove, to only the peers with that policy" {
+  with_server(() => {
+    for name in ["lab", "office"] {
+      expect command("set-policy {name} allow 10.0.0.0/8 ::1 ::4") == "ok 0"
+    }
+
+    for (name, policy) in [("ada", "lab"), ("bo", "lab"), ("cy", "office")] {
+      _ = join(name, policy)
+    }
+
+    expect command("set-policy lab allow 10.0.0.0/8 ::1 exclude 10.64.0.0/10") == "ok 2"
+    change = "change\nremove 10.0.0.0/8\nadd 10.0.0.0/10\nadd 10.128.0.0/9\nremove ::4/128\nend 2\n"
+    expect receive("ada") == change and receive("bo") == change
+    expect receive("cy") == ""
+
+    expect command("move-peer cy lab") == "ok 1"
+    expect receive("cy") == change
+  })
+}
+
+test "a peer whose result didn't change is sent nothing" {
+  with_server(() => {
+    for name in ["lab", "office"] {
+      expect command("set-policy {name} allow 10.0.0.0/24") == "ok 0"
+    }
+
+    _ = join("ada", "lab")
+    expect command("set-policy lab allow 10.0.0.128/25 10.0.0.0-10.0.0.200 exclude ::/0") == "ok 0"
+    expect command("move-peer ada office") == "ok 0"
+    expect command("set-policy lab allow ::/0") == "ok 0"
+    wait(1h)
+    expect receive("ada") == ""
+
+    // It still hears of a change to the policy that it was moved to.
+    log_in("operator")
+    expect command("set-policy office allow") == "ok 1"
+    expect receive("ada") == "change\nremove 10.0.0.0/24\nend 2\n"
+  })
+}
+
+test "changes that are made before a peer acknowledges reach it as one, or not at all if they cancel out" {
+  with_server(() => {
+    expect command("set-policy lab allow ::1") == "ok 0"
+    _ = connect_peer("ada", add_peer("ada", "lab"))
+    for address in ["::2", "::3"] { expect command("set-policy lab allow {address}") == "ok 1" }
+    expect receive("ada") == ""
+    expect send("ada", "ack 1\n") == "change\nremove ::1/128\nadd ::3/128\nend 2\n"
+
+    for address in ["::2", "::3"] { expect command("set-policy lab allow {address}") == "ok 1" }
+    expect send("ada", "ack 2\n") == ""
+  })
+}
+
+test "a removed peer loses its routes, and its token doesn't work for a new peer of that name" {
+  with_server(() => {
+    expect command("set-policy lab allow ::1") == "ok 0"
+    token = join("ada", "lab")
+    expect send("operator", "remove-peer ada\nadd-peer ada lab\n").starts_with("ok\nok ")
+    expect receive("ada") == "change\nremove ::1/128\nend 2\n"
+    expect send("ada", "ack 2\n") == "error denied\n"
+    expect connect_peer("ada", token) == "error denied\n"
+  })
+}
+
+test "a change that can't be saved isn't pushed" {
+  with_server(() => {
+    expect command("set-policy lab allow ::1") == "ok 0"
+    _ = join("ada", "lab")
+    set_disk_fault(:full)
+    expect command("set-policy lab allow ::/0") == "error not-saved"
+    expect receive("ada") == ""
   })
 }

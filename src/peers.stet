@@ -3,6 +3,7 @@ import logging
 import tasks
 import server/auth_throttle
 import server/listener
+import ./changes
 import ./names { Name }
 import ./policies { Policy }
 import ./prefixes { Prefix }
@@ -14,7 +15,8 @@ import ./tokens
 const max_line_size = 256
 const login_timeout = 10s
 const ack_timeout = 30s
-const batch_size = 16 << 10  // An update is written out in pieces of about this many bytes.
+const memory_per_prefix = 48  // A prefix takes 24 bytes, in a list that may be half empty.
+const batch_size = 16 << 10   // An update is written out in pieces of about this many bytes.
 
 pub const options: listener.Options = listener.Options {
   limits: tasks.Limits { cpu: :per_slice(10s), memory: 32 << 20 },
@@ -35,7 +37,7 @@ pub fn handle_connection(edit connection: listener.Connection) {
   match auth_throttle.attempt(source, () => database.state().policy_for(credentials)) {
     :valid(policy) => with Log = logging.ExtraFields { fields: [("peer", "{name}")] } {
       logging.info("peer connected")
-      push_updates(edit connection, policy) catch Refusal(refusal) {
+      push_updates(edit connection, credentials, policy) catch Refusal(refusal) {
         logging.warn("peer disconnected", [("reason", "{refusal.word}")])
         connection.send(refusal.line())
       }
@@ -45,20 +47,64 @@ pub fn handle_connection(edit connection: listener.Connection) {
   }
 }
 
-fn push_updates(edit connection: listener.Connection, policy: Policy) {
-  send_whole_set(edit connection, policy)
-  end_update(edit connection, 1)
+// Only one update is on its way at a time, so each change starts from a set that the peer is known
+// to have. A slow peer skips the sets that came and went meanwhile, and nothing queues up for it.
+fn push_updates(
+  edit connection: listener.Connection,
+  credentials: Credentials,
+  take first: Frozen<Policy>,
+) {
+  var held = first, number = 1
+  send_whole_set(edit connection, held)
+  end_update(edit connection, number)
+
+  loop {
+    saved = database.state().policy_for(credentials)
+    current = saved else Frozen.of(Policy([], []))  // A peer that was removed loses its routes.
+    if not current.has_same_prefixes(held) {
+      number += 1
+      send_change(edit connection, held, current)
+      end_update(edit connection, number)
+    }
+
+    if saved is none { fail Refusal.denied }
+    held = current
+    wait_for_news(edit connection, credentials, held)
+  }
+}
+
+// Returns once the peer's prefixes may differ from `held`'s, which they may already.
+fn wait_for_news(edit connection: listener.Connection, credentials: Credentials, held: Policy) {
+  news = database.watch(state => {
+    current = state.policy_for(credentials) else return true
+    not current.has_same_prefixes(held)
+  }) catch e {
+    logging.error("can't watch for changes", [("reason", "{e}")])
+    fail Refusal.try_later
+  }
 
   connection.mark_idle()
   connection.idle_timeout = forever  // TCP keepalive finds a peer that has gone.
-  _ = connection.read_line(max_line_size)
-  fail Refusal.unexpected
+  line = connection.read_line_or(max_line_size, news.key, () => news.is_due())
+  if line is not none { fail Refusal.unexpected }
 }
 
 fn send_whole_set(edit connection: listener.Connection, policy: Policy) {
   var batch = "set\n"
   for family in Family.all {
     add_lines(edit connection, edit batch, "add", family, policy.prefixes(family))
+  }
+
+  connection.send(batch)
+}
+
+fn send_change(edit connection: listener.Connection, held: Policy, current: Policy) {
+  connection.reserve_memory(memory_per_prefix * (held.prefix_count() + current.prefix_count()))
+  var batch = "change\n"
+  for family in Family.all {
+    change = changes.between(held.prefixes(family), current.prefixes(family))
+    add_lines(edit connection, edit batch, "remove", family, change.removed)
+    add_lines(edit connection, edit batch, "add", family, change.added)
   }
 
   connection.send(batch)

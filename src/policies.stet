@@ -56,7 +56,20 @@ pub fn Policy.prefixes(self, family: Family) -> [Prefix] {
 
 pub fn Policy.prefix_count(self) -> Int { @ipv4.size + @ipv6.size }
 
+pub spec fn Policy.reaches(self, family: Family, address: U128) -> Bool {
+  is_listed(@allowed, family, address) and not is_listed(@excluded, family, address)
+}
+
+// This decides whether a peer is sent anything.
 pub fn Policy.has_same_prefixes(self, other: Policy) -> Bool {
+  // Any change in what may be reached is noticed, and a mere rewording never is.
+  claim result == every address: U128 {
+    @reaches(:ipv4, address) == other.reaches(:ipv4, address)
+      and @reaches(:ipv6, address) == other.reaches(:ipv6, address)
+  }
+
+  proof prefixes.same_addresses_same_set(@ipv4, other.ipv4)
+  proof prefixes.same_addresses_same_set(@ipv6, other.ipv6)
   @ipv4 == other.ipv4 and @ipv6 == other.ipv6
 }
 

@@ -196,13 +196,14 @@ pub proof fn no_set_is_smaller(set: [Prefix], other: [Prefix]) {
   pigeonhole_in_range(set, prefix => holder(other, prefix.first), 0, other.size)
 }
 
-// The prefixes depend only on which addresses are covered, and not on how a policy lists them.
-pub proof fn same_addresses_same_prefixes(set: [Prefix], other: [Prefix]) {
+// The set depends only on which addresses are covered, and not on how a policy lists them.
+pub proof fn same_addresses_same_set(set: [Prefix], other: [Prefix]) {
   require is_smallest(set) and is_smallest(other)
-  require every address: U128 { covers(other, address) == covers(set, address) }
-  claim every prefix in set { other.has(prefix) } by {
-    prove prefix.holds(prefix.first) and covers(other, prefix.first)
-    covered_prefix_is_inside(set, prefix, other[holder(other, prefix.first)])
-    covered_prefix_is_inside(other, other[holder(other, prefix.first)], prefix)
+  claim (set == other) == every address: U128 { covers(other, address) == covers(set, address) }
+
+  if every address: U128 { covers(other, address) == covers(set, address) } {
+    same_addresses_same_members(set, other)
+    same_addresses_same_members(other, set)
+    same_members_sorted(set, other, (a, b) => a.first < b.first)
   }
 }

@@ -102,3 +102,13 @@ proof fn shift_and_mask(a: U128, b: U128, bits: HostBits) {
     cases bits
   }
 }
+
+proof fn same_addresses_same_members(set: [Prefix], other: [Prefix]) {
+  require is_smallest(set) and is_smallest(other)
+  require every address: U128 { covers(other, address) == covers(set, address) }
+  claim every prefix in set { other.has(prefix) } by {
+    prove prefix.holds(prefix.first) and covers(other, prefix.first)
+    covered_prefix_is_inside(set, prefix, other[holder(other, prefix.first)])
+    covered_prefix_is_inside(other, other[holder(other, prefix.first)], prefix)
+  }
+}
