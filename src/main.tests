@@ -79,9 +79,11 @@ test "a change that can't be saved is refused" {
   })
 }
 
-test "a shutdown doesn't wait for an idle client" {
+test "a shutdown doesn't wait for an idle operator or peer, or for an acknowledgment" {
   with_server(() => {
     expect command("set-policy lab allow") == "ok 0"
+    _ = join("ada", "lab")
+    _ = connect_peer("bo", add_peer("bo", "lab"))
     since = checkpoint()
     send_sigterm()
     expect since.exit_codes() == [0]
@@ -323,5 +325,58 @@ test "a change that can't be saved isn't pushed" {
     set_disk_fault(:full)
     expect command("set-policy lab allow ::/0") == "error not-saved"
     expect receive("ada") == ""
+  })
+}
+
+test "a peer that stops reading holds up nobody else" {
+  with_server(() => {
+    expect command("set-policy lab allow") == "ok 0"
+    for name in ["ada", "stuck"] { _ = join(name, "lab") }
+
+    // These come to 11,200 prefixes, which is several times what a connection holds unread.
+    wide = List.filled_by(100, i => "{i}::1-{i}:ffff:ffff:ffff:ffff:ffff:ffff:ffff").join(" ")
+    expect command("set-policy lab allow {wide}") == "ok 2"
+    expect receive("ada").lines().size == 11_202
+    expect send("ada", "ack 2\n") == ""
+    expect command("set-policy lab allow {wide} 10.0.0.0/8") == "ok 2"
+    expect receive("ada") == "change\nadd 10.0.0.0/8\nend 3\n"
+  })
+}
+
+test "when two operators set a policy while its peer connects, the peer ends with the one that's saved" {
+  with_server(() => {
+    expect command("set-policy lab allow ::1") == "ok 0"
+    token = add_peer("ada", "lab")
+    log_in("second")
+    (first_reply, second_reply, opening) = simulate(
+      only: [],
+      () => tasks.all(
+        () => command("set-policy lab allow ::2"),
+        () => send("second", "set-policy lab allow ::3\n"),
+        () => connect_peer("ada", token),
+      ),
+    )
+    expect first_reply == "ok 1" and second_reply == "ok 1\n"
+
+    saved = command("get-prefixes lab").trim_prefix("ok ")
+    ["set", "add", held, "end", "1"] = opening.words().list() else panic("not a set of one prefix")
+    expect send("ada", "ack 1\n")
+      == if held == saved { "" } else { "change\nremove {held}\nadd {saved}\nend 2\n" }
+  })
+}
+
+// This runs many times, each with a different fault inside `simulate`: a crash, a power loss, a
+// full disk or a failed sync, at each write and sync in turn.
+test "whatever fails, a policy that was confirmed or pushed is kept, and any other is whole or absent" {
+  with_server(() => {
+    expect command("set-policy lab allow ::1") == "ok 0"
+    token = join("ada", "lab")
+    (reply, pushed) =
+      simulate(() => (command("set-policy lab allow ::/126 exclude ::/127"), receive("ada")))
+
+    whole_set = connect_peer("ada", token)
+    was_saved = whole_set == "set\nadd ::2/127\nend 1\n"
+    was_dropped = whole_set == "set\nadd ::1/128\nend 1\n"
+    expect was_saved or (was_dropped and reply != "ok 1" and pushed == "")
   })
 }
