@@ -1,0 +1,173 @@
+#!/usr/bin/env python3
+"""Runs the built daemon on real sockets, with the largest policies and many peers, and compares
+what it pushes with Python's ipaddress module. The test runner sets PROGRAM and PORT."""
+import ipaddress
+import os
+import random
+import socket
+import subprocess
+
+OPERATOR_PORT = int(os.environ["PORT"])
+PEER_PORT = OPERATOR_PORT + 1
+OPERATOR_TOKEN = "a-token-for-this-test-only"
+FAMILIES = [(ipaddress.IPv4Address, 32), (ipaddress.IPv6Address, 128)]
+
+
+def start():
+    command = [os.environ["PROGRAM"], "--operators", f"127.0.0.1:{OPERATOR_PORT}",
+               "--peers", f"127.0.0.1:{PEER_PORT}"]
+    environment = {**os.environ, "OPERATOR_TOKENS": f"ann:{OPERATOR_TOKEN}"}
+    daemon = subprocess.Popen(command, env=environment, stdout=subprocess.PIPE)
+    for _ in range(2):
+        assert daemon.stdout.readline(), "the daemon didn't start"
+    return daemon
+
+
+class Client:
+    def __init__(self, port, login):
+        self.socket = socket.create_connection(("127.0.0.1", port), timeout=60)
+        self.lines = self.socket.makefile()
+        self.send(f"login {login}")
+
+    def send(self, line):
+        self.socket.sendall(f"{line}\n".encode())
+
+
+class Operator(Client):
+    def __init__(self):
+        super().__init__(OPERATOR_PORT, OPERATOR_TOKEN)
+        assert self.lines.readline() == "ok\n"
+
+    def ask(self, line):
+        self.send(line)
+        return self.lines.readline().strip()
+
+    def set_policy(self, name, allowed, excluded):
+        def words(ranges):
+            return " ".join(f"{first.exploded}-{last.exploded}" for first, last in ranges)
+
+        return self.ask(f"set-policy {name} allow {words(allowed)} exclude {words(excluded)}")
+
+    def add_peer(self, name, policy):
+        ok, token = self.ask(f"add-peer {name} {policy}").split()
+        assert ok == "ok"
+        return f"{name} {token}"
+
+
+class Peer(Client):
+    def __init__(self, login):
+        super().__init__(PEER_PORT, login)
+        self.routes = set()
+        self.apply("set")
+
+    def apply(self, header):
+        assert self.lines.readline() == f"{header}\n"
+        while True:
+            verb, argument = self.lines.readline().split()
+            if verb == "end":
+                return self.send(f"ack {argument}")
+            assert (argument in self.routes) == {"add": False, "remove": True}[verb]
+            self.routes ^= {argument}
+
+
+def expected_routes(allowed, excluded):
+    """Counts the ranges that are open at each boundary, and has ipaddress make the prefixes."""
+    routes = set()
+    for address, _ in FAMILIES:
+        steps = {}
+        for column, ranges in enumerate([allowed, excluded]):
+            for first, last in ranges:
+                if isinstance(first, address):
+                    steps.setdefault(int(first), [0, 0])[column] += 1
+                    steps.setdefault(int(last) + 1, [0, 0])[column] -= 1
+        allowing, excluding, start = 0, 0, None
+        for at, (more_allowing, more_excluding) in sorted(steps.items()):
+            allowing += more_allowing
+            excluding += more_excluding
+            if allowing and not excluding:
+                start = at if start is None else start
+            elif start is not None:
+                routes.update(map(str, ipaddress.summarize_address_range(address(start), address(at - 1))))
+                start = None
+    return routes
+
+
+def random_ranges(rng, count):
+    ranges = []
+    for _ in range(count):
+        address, bits = rng.choice(FAMILIES)
+        first = rng.getrandbits(bits)
+        last = min(first + rng.getrandbits(rng.randrange(1, bits + 1)), 2**bits - 1)
+        ranges.append((address(first), address(last)))
+    return ranges
+
+
+def largest_policy(network):
+    """Returns 10,000 ranges, which come to exactly 100,000 prefixes."""
+    starts = [ipaddress.IPv6Address(network) + (i << 16) for i in range(10_000)]
+    return [(start + 1, start + 1023) for start in starts]
+
+
+def check_random_policies(operator):
+    rng = random.Random(1)
+    assert operator.set_policy("random", [], []) == "ok 0"
+    peer = Peer(operator.add_peer("random", "random"))
+    for _ in range(100):
+        allowed, excluded = random_ranges(rng, rng.randrange(40)), random_ranges(rng, rng.randrange(40))
+        expected = expected_routes(allowed, excluded)
+        is_touched = expected != peer.routes
+        assert operator.set_policy("random", allowed, excluded) == f"ok {int(is_touched)}"
+        if is_touched:
+            peer.apply("change")
+        assert peer.routes == expected
+
+
+def check_many_peers(operator):
+    assert operator.ask("set-policy shared allow 10.0.0.0/8") == "ok 0"
+    peers = [Peer(operator.add_peer(f"peer-{i}", "shared")) for i in range(300)]
+    assert operator.ask("set-policy shared allow 10.0.0.0/8 exclude 10.0.0.0/9") == "ok 300"
+    for peer in peers:
+        peer.apply("change")
+        assert peer.routes == {"10.128.0.0/9"}
+
+
+def check_largest_policies(operator):
+    """Returns a peer's login, and the routes that it has."""
+    assert operator.set_policy("large", largest_policy("fd00::"), []) == "ok 0"
+    login = operator.add_peer("large", "large")
+    peer = Peer(login)
+    replacement = largest_policy("fd01:1111:2222:3333:4444:5555::")
+    assert operator.set_policy("large", replacement, []) == "ok 1"
+    peer.apply("change")
+    assert len(peer.routes) == 100_000 and peer.routes == expected_routes(replacement, [])
+    assert set(operator.ask("get-prefixes large").split()[1:]) == peer.routes
+    assert len(operator.ask("get-policy large").split()) == 10_003
+
+    first, last = replacement[0]
+    one_more = [(first, last + 1)] + replacement[1:]
+    assert operator.set_policy("large", one_more, []) == "error too-many-prefixes"
+
+    # Each of these takes 226 prefixes, which is about the most that so many ranges can.
+    costliest = [(ipaddress.IPv6Address((i << 114) + 1), ipaddress.IPv6Address((i + 1 << 114) - 2))
+                 for i in range(10_000)]
+    assert operator.set_policy("large", costliest, []) == "error too-many-prefixes"
+    assert operator.ask("x" * (2**20 + 1)) == "error too-long"
+    return login, peer.routes
+
+
+daemon = start()
+try:
+    operator = Operator()
+    check_random_policies(operator)
+    check_many_peers(operator)
+    login, routes = check_largest_policies(operator)
+
+    daemon.kill()
+    daemon.wait()
+    daemon = start()
+    peer = Peer(login)
+    assert peer.routes == routes
+    daemon.terminate()
+    assert daemon.wait(10) == 0
+finally:
+    daemon.kill()
