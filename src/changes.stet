@@ -36,9 +36,10 @@ fn without(set: [Prefix], other: [Prefix]) -> List<Prefix> {
     }
 
     invariant are_in_order(kept)
-    invariant next <= other.size and every i in 0..next {
-      at < set.size and other[i].first < set[at].first or at == set.size
-    }
+
+    // What has been passed over in `other` is too low to match any prefix that's still to come.
+    invariant next <= other.size
+      and every i in 0..next { at == set.size or other[i].first < set[at].first }
 
     while next < other.size and other[next].first < prefix.first { next += 1 }
     if other.get(next) != prefix { kept.push(prefix) }

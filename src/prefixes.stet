@@ -53,6 +53,7 @@ pub fn smallest_cover(allowed: [Span], excluded: [Span]) -> List<Prefix> {
   reachable = spans.difference(allowed, excluded)
   var prefixes = List<Prefix>()
   for at, span in reachable {
+    // The prefixes so far cover just the spans so far.
     invariant every address: U128 { covers(prefixes, address) == is_in(reachable[..at], address) }
     invariant are_in_order(prefixes)
     invariant every prefix in prefixes {
@@ -189,7 +190,6 @@ pub proof fn no_set_is_smaller(set: [Prefix], other: [Prefix]) {
       and other[holder(other, prefix.first)].holds(prefix.first)
       and other[holder(other, prefix.first)].last() <= prefix.last()
   } by {
-    prove prefix.holds(prefix.first) and covers(other, prefix.first)
     covered_prefix_is_inside(set, prefix, other[holder(other, prefix.first)])
   }
 

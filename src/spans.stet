@@ -40,7 +40,6 @@ fn complement(spans: [Span]) -> List<Span> {
   for at, span in sorted {
     invariant every seen in sorted[..at] { seen.last < next }
     invariant every gap in gaps { gap.last.value() + 1 < next.value() }
-    invariant are_apart(gaps)
     invariant every address: U128 {
       is_in(gaps, address) == (address < next and not is_in(sorted, address))
     }

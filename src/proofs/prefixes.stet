@@ -97,10 +97,7 @@ proof fn block_by_mask(first: U128, mask: U128, address: U128) {
 }
 
 proof fn shift_and_mask(a: U128, b: U128, bits: HostBits) {
-  claim (a.shr(bits) == b.shr(bits))
-      == (a.bit_or(host_mask(bits)) == b.bit_or(host_mask(bits))) by {
-    cases bits
-  }
+  claim (a.shr(bits) == b.shr(bits)) == (a.bit_or(host_mask(bits)) == b.bit_or(host_mask(bits)))
 }
 
 proof fn same_addresses_same_members(set: [Prefix], other: [Prefix]) {
