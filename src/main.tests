@@ -380,3 +380,18 @@ test "whatever fails, a policy that was confirmed or pushed is kept, and any oth
     expect was_saved or (was_dropped and reply != "ok 1" and pushed == "")
   })
 }
+
+test "a peer that has long been silent still gets its full time to acknowledge" {
+  with_server(() => {
+    expect command("set-policy lab allow") == "ok 0"
+    _ = join("ada", "lab")
+    wait(1h)
+    log_in("operator")
+    expect command("set-policy lab allow ::1") == "ok 1"
+    wait(25s)
+    expect send("ada", "ack 2\n") == "change\nadd ::1/128\nend 2\n"
+    wait(1m)
+    expect command("set-policy lab allow") == "ok 1"
+    expect receive("ada") == "change\nremove ::1/128\nend 3\n"
+  })
+}

@@ -15,12 +15,11 @@ import ./refusal { Refusal }
 import ./state { database, Peer, State }
 import ./tokens
 
-// This fits the most ranges that a policy may have, at their longest.
 const max_prefixes = 100_000
 const max_login_size = 1_024
+const max_line_size = 1 << 20  // This fits a policy's 10,000 ranges, at their longest.
 const login_timeout = 10s
 const idle_timeout = 10m
-const max_line_size = 1 << 20
 
 pub const options: listener.Options = listener.Options {
   limits: tasks.Limits { cpu: :per_slice(10s), memory: 256 << 20 },
