@@ -29,22 +29,40 @@ pub State is store.Tables
 pub const database = saved_state.Database<State>.new()
 
 pub State is saved_state.Stored {
-  // This runs after every change, and nothing is saved if a rule is broken.
+  // These are proved for every change, including any that's added later. They also run after each
+  // one, and nothing is saved if a rule is broken.
   fn rules(before: State, after: State, edit tx: saved_state.Tx) {
     policy_exists = after.peers.all_new_values(
       before.peers,
       peer => peer.policy,
       name => after.policies.has(name),
     )
-    tx.guard_rule("a peer is only given a policy that exists", policy_exists)
+    kept_policy_exists = tx.keeps_rule("a peer is only given a policy that exists", policy_exists)
+    proved require kept_policy_exists
 
     used_policy_stays = after.policies.all_changes(
       before.policies,
       (name, _, _) => after.policies.has(name) or not after.is_in_use(name),
     )
-    tx.guard_rule("a policy stays while any peer has it", used_policy_stays)
+    kept_used_policy_stays =
+      tx.keeps_rule("a policy stays while any peer has it", used_policy_stays)
+    proved require kept_used_policy_stays
+
+    // The rules above only look at the rows that changed, and this is what they add up to.
+    if not tx.skips_proof {
+      proved require if before.is_valid() { after.is_valid() }
+    }
   }
 }
+
+// Every peer's policy exists.
+spec fn State.is_valid(self) -> Bool {
+  every name: Name {
+    if @peers.row(name) is some(peer) { @policies.row(peer.policy) is not none }
+  }
+}
+
+pub proof fn new_state_is_valid() { claim State {}.is_valid() }
 
 // ## Policies
 
