@@ -60,13 +60,17 @@ pub spec fn Policy.reaches(self, family: Family, address: U128) -> Bool {
   is_listed(@allowed, family, address) and not is_listed(@excluded, family, address)
 }
 
-// This decides whether a peer is sent anything.
-pub fn Policy.has_same_prefixes(self, other: Policy) -> Bool {
-  // Any change in what may be reached is noticed, and a mere rewording never is.
-  claim result == every address: U128 {
+pub spec fn Policy.reaches_same(self, other: Policy) -> Bool {
+  every address: U128 {
     @reaches(:ipv4, address) == other.reaches(:ipv4, address)
       and @reaches(:ipv6, address) == other.reaches(:ipv6, address)
   }
+}
+
+// This decides whether a peer is sent anything.
+pub fn Policy.has_same_prefixes(self, other: Policy) -> Bool {
+  // Any change in what may be reached is noticed, and a mere rewording never is.
+  claim result == @reaches_same(other)
 
   proof prefixes.same_addresses_same_set(@ipv4, other.ipv4)
   proof prefixes.same_addresses_same_set(@ipv6, other.ipv6)

@@ -64,9 +64,29 @@ spec fn State.is_valid(self) -> Bool {
 
 pub proof fn new_state_is_valid() { claim State {}.is_valid() }
 
+// The policy that a peer has.
+spec fn State.policy_of(self, peer: Name) -> Frozen<Policy>? {
+  @policies.row((try @peers.row(peer)).policy)
+}
+
+// Whether a peer reaches the same addresses in both states, or has no policy in either.
+spec fn State.reaches_same(self, other: State, peer: Name) -> Bool {
+  match (@policy_of(peer), other.policy_of(peer)) {
+    (some(here), some(there)) => here.reaches_same(there)
+    (none, none) => true
+    else => false
+  }
+}
+
 // ## Policies
 
 pub fn State.policy(self, name: Name) -> Frozen<Policy> {
+  claim if @policies.row(name) is some(policy) {
+    succeeds and identical(result, policy)
+  } else {
+    fails :no_such_policy
+  }
+
   @policies.get(name) else fail Refusal.no_such_policy
 }
 
@@ -74,6 +94,24 @@ pub fn State.policy_names(self) -> List<Name> { @policies.all().keys() }
 
 // Creates or replaces a policy. Returns the peers whose prefixes that changes.
 pub fn State.set_policy(edit self, name: Name, take policy: Frozen<Policy>) -> List<Name> {
+  // The limit is README.md's, written out so that a slip in `max_policies` is noticed.
+  claim fails == (not (old @policies).has(name) and (old @policies).size() >= 100_000)
+  claim if fails { identical(self, old self) }
+  claim if succeeds { identical(@policies.row(name), some(old policy)) }
+
+  // It reports each peer whose addresses changed, once, and no other.
+  claim if succeeds {
+    every peer: Name {
+      result.count_of(peer) == Int(not @reaches_same(old self, peer))
+    }
+  }
+
+  // Other policies, and so their peers, are left as they were.
+  claim identical(@peers, old @peers)
+  claim every other: Name {
+    other == name or identical(@policies.row(other), (old @policies).row(other))
+  }
+
   previous = @policies.get(name)
   if previous is none and @policies.size() >= max_policies { fail Refusal.full }
   is_same = previous is some(was) and was.has_same_prefixes(policy)
@@ -82,6 +120,14 @@ pub fn State.set_policy(edit self, name: Name, take policy: Frozen<Policy>) -> L
 }
 
 pub fn State.remove_policy(edit self, name: Name) {
+  claim succeeds
+    == ((old @policies).has(name) and every peer: Name { (old @peers).row(peer)?.policy != name })
+  claim if succeeds { @policies.row(name) is none } else { identical(self, old self) }
+  claim identical(@peers, old @peers)
+  claim every other: Name {
+    other == name or identical(@policies.row(other), (old @policies).row(other))
+  }
+
   if not @policies.has(name) { fail Refusal.no_such_policy }
   if @is_in_use(name) { fail Refusal.in_use }
   @policies.remove(name)
@@ -91,8 +137,19 @@ fn State.is_in_use(self, policy: Name) -> Bool { @peers.count_by(it => it.policy
 
 // ## Peers
 
+// Every policy and every other peer is the same in both states.
+spec fn State.differs_only_in_peer(self, before: State, peer: Name) -> Bool {
+  identical(@policies, before.policies) and every other: Name {
+    other == peer or @peers.row(other) == before.peers.row(other)
+  }
+}
+
 // Returns a peer's policy, or none if there's no such peer or that isn't its token.
 pub fn State.policy_for(self, credentials: Credentials) -> Frozen<Policy>? {
+  // The right token always works, no other does, and it only gives that peer's own policy.
+  claim (result is not none) == (@peers.row(credentials.name)?.token_hash == credentials.token_hash)
+  claim if result is not none { identical(result, @policy_of(credentials.name)) }
+
   peer = try @peers.get(credentials.name)
   if peer.token_hash != credentials.token_hash { return none }
   @policies.get(peer.policy) else panic("a policy stays while any peer has it")
@@ -104,6 +161,13 @@ pub fn State.assignments(self) -> List<(Name, Name)> {
 }
 
 pub fn State.add_peer(edit self, name: Name, take peer: Peer) {
+  claim succeeds
+    == ((old @policies).has(old peer.policy)
+      and not (old @peers).has(name)
+      and (old @peers).size() < 100_000)
+  claim if succeeds { @peers.row(name) == old peer } else { identical(self, old self) }
+  claim @differs_only_in_peer(old self, name)
+
   if not @policies.has(peer.policy) { fail Refusal.no_such_policy }
   if @peers.has(name) { fail Refusal.exists }
   if @peers.size() >= max_peers { fail Refusal.full }
@@ -112,6 +176,21 @@ pub fn State.add_peer(edit self, name: Name, take peer: Peer) {
 
 // Gives a peer another policy. Returns whether that changes its prefixes.
 pub fn State.move_peer(edit self, name: Name, policy: Name) -> Bool {
+  claim if (old self).is_valid() {
+    succeeds == ((old @peers).has(name) and (old @policies).has(policy))
+  }
+
+  claim if fails { identical(self, old self) }
+
+  // The peer keeps its token.
+  claim if succeeds {
+    (old @peers).row(name) is some(was)
+      and @peers.row(name) == Peer { policy, token_hash: was.token_hash }
+  }
+
+  claim if succeeds { result == not @reaches_same(old self, name) }
+  claim @differs_only_in_peer(old self, name)
+
   peer = @peers.get(name) else fail Refusal.no_such_peer
   is_same = @policy(policy).has_same_prefixes(@policy(peer.policy))
   @peers.put(name, Peer { ..peer, policy })
@@ -119,6 +198,10 @@ pub fn State.move_peer(edit self, name: Name, policy: Name) -> Bool {
 }
 
 pub fn State.remove_peer(edit self, name: Name) {
+  claim succeeds == (old @peers).has(name)
+  claim @peers.row(name) is none
+  claim @differs_only_in_peer(old self, name)
+
   if not @peers.has(name) { fail Refusal.no_such_peer }
   @peers.remove(name)
 }
