@@ -1,4 +1,5 @@
 // What a peer may reach: the ranges that an operator gave, and the prefixes that they come to.
+import bytes { Bytes }
 import u128 { U128 }
 import ./prefixes { covers, is_smallest, Prefix }
 import ./ranges { Family, Range }
@@ -84,4 +85,23 @@ pub Policy is StandIn {
   fn stand_in(self) -> SavedPolicy { SavedPolicy { allowed: @allowed, excluded: @excluded } }
 
   fn from_stand_in(take saved: SavedPolicy) -> Policy? { Policy(saved.allowed, saved.excluded) }
+}
+
+// A policy that's rebuilt from what's saved has the same ranges, in order, and the same prefixes.
+pub proof fn is_rebuilt_unchanged(policy: Policy) {
+  claim if Policy.from_stand_in(policy.stand_in()) returns rebuilt { rebuilt == policy }
+
+  if Policy.from_stand_in(policy.stand_in()) returns some(rebuilt) {
+    prefixes.same_addresses_same_set(rebuilt.ipv4, policy.ipv4)
+    prefixes.same_addresses_same_set(rebuilt.ipv6, policy.ipv6)
+  }
+}
+
+// Only a store may call the reader and writer of its rows, so this stands for a row in the proof
+// below. It has the same binary format, and is never saved itself.
+data PolicyRow is Bytes { saved: SavedPolicy }
+
+// What's saved is decoded as it was encoded.
+pub proof fn reads_back(saved: SavedPolicy) {
+  claim bytes.try_decode<PolicyRow>(bytes.encode(PolicyRow { saved })) == PolicyRow { saved }
 }
