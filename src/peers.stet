@@ -118,6 +118,8 @@ fn add_lines(
   family: Family,
   set: [Prefix],
 ) {
+  proved require every prefix in set { family.has_room_for(prefix) }
+
   for prefix in set {
     batch.add("{verb} {family.cidr(prefix)}\n")
     if batch.size >= batch_size {

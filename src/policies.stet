@@ -48,6 +48,9 @@ fn spans_of(listed: [Range], family: Family) -> List<Span> {
 
 pub fn Policy.prefixes(self, family: Family) -> [Prefix] {
   claim is_right_set(result, family, @allowed, @excluded)
+  claim every prefix in result { family.has_room_for(prefix) } by {
+    prove prefix.holds(prefix.last()) and covers(result, prefix.last())
+  }
 
   match family {
     :ipv4 => @ipv4

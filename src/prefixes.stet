@@ -163,6 +163,16 @@ pub proof fn holds_by_leading_bits(prefix: Prefix, address: U128) {
   shift_and_mask(prefix.first, address, prefix.host_bits)
 }
 
+// So a prefix whose last address fits a family begins in it too, and has no negative length.
+pub proof fn width_covers_host_bits(prefix: Prefix) {
+  claim prefix.host_bits <= prefix.last().bit_width()
+  claim prefix.first.bit_width() <= prefix.last().bit_width()
+
+  width_and_mask(prefix.last(), prefix.last().bit_width())
+  masks_grow(prefix.host_bits, prefix.last().bit_width())
+  prove host_mask(prefix.host_bits) <= prefix.last()
+}
+
 pub proof fn no_two_overlap(set: [Prefix], i: Size, j: Size, address: U128) {
   require is_smallest(set) and i < j < set.size
   claim not (set[i].holds(address) and set[j].holds(address))
