@@ -1,6 +1,6 @@
 // The commands that an operator can send.
 import ./names { Name }
-import ./ranges { Range }
+import ./ranges { means_range, Range }
 import ./refusal { Refusal }
 
 const max_ranges = 10_000
@@ -17,6 +17,16 @@ pub type Command =
   | list_peers
 
 pub fn parse(line: [u8]) -> Command {
+  // No word of a policy is dropped, misread or put on the wrong side of `exclude`.
+  claim if succeeds and result is :set_policy(name, allowed, excluded) {
+    words = line.word_list()
+    words.size >= 3
+      and words[0] == "set-policy"
+      and words[1] == name
+      and words[2] == "allow"
+      and means_policy(words[3..], allowed, excluded)
+  }
+
   text = line.utf8() else fail Refusal.unknown_command
   words = text.words().list()
   match words {
@@ -35,6 +45,17 @@ pub fn parse(line: [u8]) -> Command {
   }
 }
 
+// Whether the words are the allowed ranges, and then `exclude` and the excluded ones. If nothing is
+// excluded, that word may be left out.
+spec fn means_policy(words: [[u8]], allowed: [Range], excluded: [Range]) -> Bool {
+  has_right_length = words.size == allowed.size + 1 + excluded.size
+      and words[allowed.size] == "exclude"
+    or words.size == allowed.size and excluded.is_empty()
+  has_right_length
+    and (every i, range in allowed { means_range(words[i], range) })
+    and every i, range in excluded { means_range(words[allowed.size + 1 + i], range) }
+}
+
 // `words` is what follows `allow`.
 fn parse_set_policy(name: Name, words: [Str]) -> Command {
   (allowed, excluded) = match words.find("exclude") {
@@ -47,6 +68,10 @@ fn parse_set_policy(name: Name, words: [Str]) -> Command {
 }
 
 fn parse_ranges(words: [Str]) -> List<Range> {
+  claim if succeeds {
+    result.size == words.size and every i, range in result { means_range(words[i], range) }
+  }
+
   words.map(word => ranges.parse(word) else fail Refusal.bad_range)
 }
 
