@@ -3,6 +3,10 @@ import ./prefixes { are_in_order, Prefix }
 
 pub data Change { removed: List<Prefix>, added: List<Prefix> }
 
+pub spec fn only_in(set: [Prefix], other: [Prefix]) -> [Prefix] {
+  set.filter(prefix => not other.has(prefix))
+}
+
 pub fn between(before: [Prefix], after: [Prefix]) -> Change {
   proved require are_in_order(before) and are_in_order(after)
 
@@ -16,6 +20,7 @@ pub fn between(before: [Prefix], after: [Prefix]) -> Change {
   claim every prefix in result.removed { before.has(prefix) and not after.has(prefix) }
   claim every prefix in result.added { after.has(prefix) and not before.has(prefix) }
   claim are_in_order(result.removed) and are_in_order(result.added)
+  claim result.removed == only_in(before, after) and result.added == only_in(after, before)
 
   Change { removed: without(before, after), added: without(after, before) }
 }
@@ -28,6 +33,7 @@ fn without(set: [Prefix], other: [Prefix]) -> List<Prefix> {
   }
 
   claim are_in_order(result)
+  claim result == only_in(set, other)
 
   var kept = List<Prefix>(), next: Size = 0
   for at, prefix in set {
@@ -36,6 +42,7 @@ fn without(set: [Prefix], other: [Prefix]) -> List<Prefix> {
     }
 
     invariant are_in_order(kept)
+    invariant kept == only_in(set[..at], other)
 
     // What has been passed over in `other` is too low to match any prefix that's still to come.
     invariant next <= other.size

@@ -3,20 +3,16 @@ import logging
 import tasks
 import server/auth_throttle
 import server/listener
-import ./changes
 import ./names { Name }
 import ./policies { Policy }
-import ./prefixes { Prefix }
-import ./ranges { Family }
 import ./refusal { Refusal }
 import ./state { Credentials, database }
 import ./tokens
+import ./updates
 
 const max_line_size = 256
 const login_timeout = 10s
 const ack_timeout = 30s
-const memory_per_prefix = 48  // A prefix takes 24 bytes, in a list that may be half empty.
-const batch_size = 16 << 10   // An update is written out in pieces of about this many bytes.
 
 pub const options: listener.Options = listener.Options {
   limits: tasks.Limits { cpu: :per_slice(10s), memory: 32 << 20 },
@@ -55,7 +51,7 @@ fn push_updates(
   take first: Frozen<Policy>,
 ) {
   var held = first, number = 1
-  send_whole_set(edit connection, held)
+  _ = updates.send_whole_set(edit connection, held)
   end_update(edit connection, number)
 
   loop {
@@ -63,7 +59,7 @@ fn push_updates(
     current = saved else Frozen.of(Policy([], []))  // A peer that was removed loses its routes.
     if not current.has_same_prefixes(held) {
       number += 1
-      send_change(edit connection, held, current)
+      _ = updates.send_change(edit connection, held, current)
       end_update(edit connection, number)
     }
 
@@ -87,46 +83,6 @@ fn wait_for_news(edit connection: listener.Connection, credentials: Credentials,
   connection.idle_timeout = forever  // TCP keepalive finds a peer that has gone.
   line = connection.read_line_or(max_line_size, news.key, () => news.is_due())
   if line is not none { fail Refusal.unexpected }
-}
-
-fn send_whole_set(edit connection: listener.Connection, policy: Policy) {
-  var batch = "set\n"
-  for family in Family.all {
-    add_lines(edit connection, edit batch, "add", family, policy.prefixes(family))
-  }
-
-  connection.send(batch)
-}
-
-fn send_change(edit connection: listener.Connection, held: Policy, current: Policy) {
-  connection.reserve_memory(memory_per_prefix * (held.prefix_count() + current.prefix_count()))
-  var batch = "change\n"
-  for family in Family.all {
-    change = changes.between(held.prefixes(family), current.prefixes(family))
-    add_lines(edit connection, edit batch, "remove", family, change.removed)
-    add_lines(edit connection, edit batch, "add", family, change.added)
-  }
-
-  connection.send(batch)
-}
-
-// Adds a line to `batch` for each prefix, and sends the batch whenever it's full.
-fn add_lines(
-  edit connection: listener.Connection,
-  edit batch: Text,
-  verb: Str,
-  family: Family,
-  set: [Prefix],
-) {
-  proved require every prefix in set { family.has_room_for(prefix) }
-
-  for prefix in set {
-    batch.add("{verb} {family.cidr(prefix)}\n")
-    if batch.size >= batch_size {
-      connection.send(batch)
-      batch.clear()
-    }
-  }
 }
 
 // Ends an update, and waits until the peer says that it has applied it. If it doesn't, nobody knows

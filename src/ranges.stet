@@ -89,10 +89,18 @@ pub fn Range.notation(self) -> Text {
 
 pub spec fn Family.has_room_for(self, prefix: Prefix) -> Bool { prefix.last().bit_width() <= @bits }
 
+// What `cidr` writes, for claims about longer texts.
+pub spec fn Family.cidr_text(self, prefix: Prefix) -> [u8] {
+  opaque
+  if not @has_room_for(prefix) { return [] }
+  addr.text_of(@address(prefix.first)) + "/" + signed_decimal(@bits - prefix.host_bits)
+}
+
 // Returns the prefix as a router takes it, such as 10.0.0.0/8.
 pub fn Family.cidr(self, prefix: Prefix) -> Text {
   proved require @has_room_for(prefix)
   claim means_prefix(result, self, prefix) and result.has('/') and not result.has('-')
+  claim result == @cidr_text(prefix)
 
   proof prefixes.width_covers_host_bits(prefix)
   proof cidr_reads_back(@address(prefix.first), @bits - prefix.host_bits)
