@@ -25,6 +25,15 @@ pub fn between(before: [Prefix], after: [Prefix]) -> Change {
   Change { removed: without(before, after), added: without(after, before) }
 }
 
+pub proof fn only_equal_sets_have_no_change(before: [Prefix], after: [Prefix]) {
+  require are_in_order(before) and are_in_order(after)
+  claim before == after or only_in(before, after).size + only_in(after, before).size > 0
+
+  if only_in(before, after).is_empty() and only_in(after, before).is_empty() {
+    same_members_sorted(before, after, (a, b) => a.first < b.first)
+  }
+}
+
 // Returns the prefixes of `set` that aren't in `other`, by one pass through both.
 fn without(set: [Prefix], other: [Prefix]) -> List<Prefix> {
   proved require are_in_order(set) and are_in_order(other)

@@ -3,10 +3,11 @@ import logging
 import tasks
 import server/auth_throttle
 import server/listener
+import server/saved_state
 import ./names { Name }
 import ./policies { Policy }
 import ./refusal { Refusal }
-import ./state { Credentials, database }
+import ./state { Credentials, database, State }
 import ./tokens
 import ./updates
 
@@ -24,13 +25,20 @@ pub const options: listener.Options = listener.Options {
 }
 
 pub fn handle_connection(edit connection: listener.Connection) {
+  // A session is for the name and token on the login line, and begins with the policy that they
+  // gave.
+  claim before push_updates(_, credentials, first) {
+    (any saved_policy(asked) returned some(policy) { asked == credentials and policy == first })
+      and any listener.Connection.read_line returned line { is_login(line, credentials) }
+  }
+
   connection.mark_idle()
   login = connection.read_line(max_line_size).utf8_lossy()
   ["login", word, token] = login.words().list() else return connection.send(Refusal.denied.line())
   name = Name.of(word) else return connection.send(Refusal.denied.line())
   credentials = Credentials { name, token_hash: tokens.hash(token) }
   source = auth_throttle.from_conn(connection.socket).unless_long_token_text(token)
-  match auth_throttle.attempt(source, () => database.state().policy_for(credentials)) {
+  match auth_throttle.attempt(source, () => saved_policy(credentials)) {
     :valid(policy) => with Log = logging.ExtraFields { fields: [("peer", "{name}")] } {
       logging.info("peer connected")
       push_updates(edit connection, credentials, policy) catch Refusal(refusal) {
@@ -43,6 +51,12 @@ pub fn handle_connection(edit connection: listener.Connection) {
   }
 }
 
+spec fn is_login(line: [u8], credentials: Credentials) -> Bool {
+  line.utf8_lossy().words().list() is ["login", name, token]
+    and name == credentials.name
+    and tokens.hash(token) == credentials.token_hash
+}
+
 // Only one update is on its way at a time, so each change starts from a set that the peer is known
 // to have. A slow peer skips the sets that came and went meanwhile, and nothing queues up for it.
 fn push_updates(
@@ -50,23 +64,59 @@ fn push_updates(
   credentials: Credentials,
   take first: Frozen<Policy>,
 ) {
+  // The first update is a whole set. Each later one is a change from the set that the peer last
+  // acknowledged, and has the next number.
+  claim before push(_, _, start, _) {
+    if start is some(held) { has_acknowledged(held) } else { push never called }
+  }
+
+  claim before push(_, number, _, _) { number == push.calls.size + 1 }
+
+  // Each update is to this peer's own policy, or to nothing if it has been removed.
+  claim before saved_policy(asked) { asked == credentials }
+  claim before push(_, _, start, target) {
+    if start is none { target == first } else { is_saved(target) }
+  }
+
+  // No change is missed: the session only waits once the peer has the policy that it last read.
+  claim before wait_for_news(_, _, held) { has_acknowledged(held) and is_saved(held) }
+
   var held = first, number = 1
-  _ = updates.send_whole_set(edit connection, held)
-  end_update(edit connection, number)
+  push(edit connection, number, none, held)
 
   loop {
-    saved = database.state().policy_for(credentials)
+    invariant has_acknowledged(held) and number == push.calls.size
+
+    saved = saved_policy(credentials)
     current = saved else Frozen.of(Policy([], []))  // A peer that was removed loses its routes.
     if not current.has_same_prefixes(held) {
       number += 1
-      _ = updates.send_change(edit connection, held, current)
-      end_update(edit connection, number)
+      push(edit connection, number, held, current)
     }
 
     if saved is none { fail Refusal.denied }
     held = current
     wait_for_news(edit connection, credentials, held)
   }
+}
+
+// Whether the latest update was acknowledged, and took the peer to this policy's addresses.
+spec fn has_acknowledged(policy: Policy) -> Bool {
+  last push(_, _, _, target) returned _ and target.reaches_same(policy)
+}
+
+// Whether this is what the latest read of the saved state gave the peer.
+spec fn is_saved(policy: Policy) -> Bool {
+  last saved_policy returned found
+    and if found is some(saved) { saved == policy } else { policy.allowed.is_empty() }
+}
+
+fn saved_policy(credentials: Credentials) -> Frozen<Policy>? {
+  claim any saved_state.Database<State>.state returned state {
+    result == state.policy_for(credentials)
+  }
+
+  database.state().policy_for(credentials)
 }
 
 // Returns once the peer's prefixes may differ from `held`'s, which they may already.
@@ -85,9 +135,42 @@ fn wait_for_news(edit connection: listener.Connection, credentials: Credentials,
   if line is not none { fail Refusal.unexpected }
 }
 
-// Ends an update, and waits until the peer says that it has applied it. If it doesn't, nobody knows
-// which set it has, so the connection has to end. The peer then reconnects and gets its whole set.
+// Sends the change from `start` to `target`, or with no `start` the whole set, and waits until the
+// peer says that it has applied it. If it doesn't, nobody knows which set it has, so the connection
+// has to end. The peer then reconnects and gets its whole set.
+fn push(
+  edit connection: listener.Connection,
+  number: Int,
+  start: Frozen<Policy>?,
+  target: Frozen<Policy>,
+) {
+  proved require if start is some(held) { not target.reaches_same(held) }
+  claim before updates.send_whole_set(_, policy) { start is none and policy == target }
+  claim before updates.send_change(_, held, current) {
+    start is some(from) and from == held and current == target
+  }
+
+  claim before end_update(_, ended) {
+    ended == number and (updates.send_whole_set returned _ or updates.send_change returned _)
+  }
+
+  claim if succeeds { end_update returned _ }
+
+  _ = match start {
+    none => updates.send_whole_set(edit connection, target)
+    some(held) => updates.send_change(edit connection, held, target)
+  }
+
+  end_update(edit connection, number)
+}
+
 fn end_update(edit connection: listener.Connection, number: Int) {
+  claim before listener.Connection.send(_, line) { line == "end {number}\n" }
+  claim before listener.Connection.read_line { listener.Connection.send returned _ }
+  claim if succeeds {
+    last listener.Connection.read_line returned reply and reply == "ack {number}"
+  }
+
   connection.send("end {number}\n")
   connection.mark_idle()
   connection.idle_timeout = ack_timeout

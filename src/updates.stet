@@ -9,6 +9,8 @@ const memory_per_prefix = 48  // A prefix takes 24 bytes, in a list that may be 
 const batch_size = 16 << 10   // An update is written out in pieces of about this many bytes.
 
 spec fn lines(verb: [u8], family: Family, set: [Prefix]) -> [u8] {
+  claim set.is_empty() or not result.is_empty()
+
   set.flat_map(prefix => verb + " " + family.cidr_text(prefix) + "\n")
 }
 
@@ -47,6 +49,13 @@ pub fn send_change(
 
   claim never uses listener.Connection.send except [Writer.flush]
 
+  // A change always has something to add or remove.
+  proved require not current.reaches_same(held)
+  claim if succeeds { result != "change\n" }
+
+  proof changes.only_equal_sets_have_no_change(held.prefixes(:ipv4), current.prefixes(:ipv4))
+  proof changes.only_equal_sets_have_no_change(held.prefixes(:ipv6), current.prefixes(:ipv6))
+  prove change_lines(:ipv4, held, current).size + change_lines(:ipv6, held, current).size > 0
   connection.reserve_memory(memory_per_prefix * (held.prefix_count() + current.prefix_count()))
   var writer = Writer { batch: "change\n" }
   writer.add_change(edit connection, :ipv4, held, current)
