@@ -6,6 +6,7 @@ import cli
 import net
 import system
 import tasks
+import server/auth_throttle
 import server/config
 import server/listener
 import server/saved_state
@@ -13,12 +14,26 @@ import ./operators
 import ./peers
 import ./refusal { Refusal }
 import ./state { database }
+import ./updates
 
 data Options is cli.Cli {
   peers: net.Address,      // where peers connect
   operators: net.Address,  // where operators connect
   data: cli.File?,         // the folder that holds the saved state (data by default)
 }
+
+// Only a connection that gave an operator's token runs a command, or changes what's saved.
+claim before operators.run inside operators.handle_connection {
+  auth_throttle.verify_token_text returned :valid(_)
+}
+
+claim never uses saved_state.Database.change except [operators.run]
+
+// There's no way to send an update but the one that's proved in peers.stet.
+claim never uses updates.send_whole_set except [peers.push]
+claim never uses updates.send_change except [peers.push]
+claim never uses peers.push except [peers.push_updates]
+claim never uses peers.push_updates except [peers.handle_connection]
 
 // The exit code is 2 for a bad setting, 3 if the data is in use, 4 if it's damaged, and 1 for any
 // other failure.

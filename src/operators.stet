@@ -7,6 +7,7 @@ import server/auth_throttle
 import server/config
 import server/listener
 import server/rules
+import server/saved_state
 import ./commands { Command }
 import ./names { Name }
 import ./policies { Policy }
@@ -64,6 +65,17 @@ fn answer_commands(edit connection: listener.Connection) {
 
 // Returns the words that follow `ok` in the reply.
 fn run(command: Command) -> List<Text> {
+  // A change is only confirmed once the store has said that it's on disk.
+  claim if succeeds and not is_query(command) { saved_state.Database.change returned _ }
+
+  // The policy that's saved is the one in the command.
+  claim before State.set_policy(_, saved_name, policy) {
+    command is :set_policy(name, allowed, excluded)
+      and saved_name == name
+      and policy.allowed == allowed
+      and policy.excluded == excluded
+  }
+
   match command {
     :set_policy(name, allowed, excluded) => {
       policy = compute_policy(allowed, excluded)
@@ -111,6 +123,10 @@ fn run(command: Command) -> List<Text> {
     }
     :list_peers => database.state().assignments().map(((name, policy)) => "{name}={policy}")
   }
+}
+
+spec fn is_query(command: Command) -> Bool {
+  command is :get_policy(_) | :get_prefixes(_) | :list_policies | :list_peers
 }
 
 fn log_policy_change(name: Name, policy: Policy, touched: [Name]) {

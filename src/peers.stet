@@ -32,10 +32,14 @@ pub fn handle_connection(edit connection: listener.Connection) {
       and any listener.Connection.read_line returned line { is_login(line, credentials) }
   }
 
+  // Nothing else is sent but a refusal's fixed word, which doesn't say whether a name exists.
+  claim never uses listener.Connection.send except [push, refuse]
+  claim before refuse(_, refusal) { refusal is :denied | :try_later or push_updates called }
+
   connection.mark_idle()
   login = connection.read_line(max_line_size).utf8_lossy()
-  ["login", word, token] = login.words().list() else return connection.send(Refusal.denied.line())
-  name = Name.of(word) else return connection.send(Refusal.denied.line())
+  ["login", word, token] = login.words().list() else return refuse(edit connection, :denied)
+  name = Name.of(word) else return refuse(edit connection, :denied)
   credentials = Credentials { name, token_hash: tokens.hash(token) }
   source = auth_throttle.from_conn(connection.socket).unless_long_token_text(token)
   match auth_throttle.attempt(source, () => saved_policy(credentials)) {
@@ -43,12 +47,16 @@ pub fn handle_connection(edit connection: listener.Connection) {
       logging.info("peer connected")
       push_updates(edit connection, credentials, policy) catch Refusal(refusal) {
         logging.warn("peer disconnected", [("reason", "{refusal.word}")])
-        connection.send(refusal.line())
+        refuse(edit connection, refusal)
       }
     }
-    :invalid => connection.send(Refusal.denied.line())
-    :try_later => connection.send(Refusal.try_later.line())
+    :invalid => refuse(edit connection, :denied)
+    :try_later => refuse(edit connection, :try_later)
   }
+}
+
+fn refuse(edit connection: listener.Connection, refusal: Refusal) {
+  connection.send(refusal.line())
 }
 
 spec fn is_login(line: [u8], credentials: Credentials) -> Bool {
