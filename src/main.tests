@@ -395,3 +395,111 @@ test "a peer that has long been silent still gets its full time to acknowledge" 
     expect receive("ada") == "change\nremove ::1/128\nend 3\n"
   })
 }
+
+test "each of a peer's connections is kept up to date by itself" {
+  with_server(() => {
+    expect command("set-policy lab allow ::1") == "ok 0"
+    token = join("ada", "lab")
+    connect_to("slow", 7000)
+    expect send("slow", "login ada {token}\n") == "set\nadd ::1/128\nend 1\n"
+
+    expect command("set-policy lab allow ::2") == "ok 1"
+    expect receive("ada") == "change\nremove ::1/128\nadd ::2/128\nend 2\n"
+    expect command("set-policy lab allow ::3") == "ok 1"
+    expect send("ada", "ack 2\n") == "change\nremove ::2/128\nadd ::3/128\nend 3\n"
+    expect send("slow", "ack 1\n") == "change\nremove ::1/128\nadd ::3/128\nend 2\n"
+  })
+}
+
+test "a removed peer is disconnected at once, with no change if it had no routes" {
+  with_server(() => {
+    expect command("set-policy lab allow") == "ok 0"
+    _ = join("ada", "lab")
+    expect command("remove-peer ada") == "ok"
+    reply = write_bytes("ada", "", 1s)
+    expect reply.bytes() == "error denied\n" and reply.is_closed()
+  })
+}
+
+test "a client has 10 seconds to sign in, and an operator may be silent for 10 minutes" {
+  with_server(() => {
+    connect_to("silent", each(7000, 8090))
+    expect not write_bytes("silent", "", 9s).is_closed()
+    expect write_bytes("silent", "", 2s).is_closed()
+
+    expect command("list-peers") == "ok"
+    expect not write_bytes("operator", "", 598s).is_closed()
+    expect write_bytes("operator", "", 4s).is_closed()
+  })
+}
+
+test "a connection is closed after a line that's too long, isn't text or isn't the ack that's due" {
+  with_server(() => {
+    expect command("set-policy lab allow") == "ok 0"
+    _ = join("ada", "lab")
+    _ = connect_peer("bo", add_peer("bo", "lab"))
+    for (connection, line, reason) in [
+      ("ada", concat(["ack 1\n"]), "unexpected"),
+      ("bo", concat(["a".repeat(257), "\n"]), "too-long"),
+      ("operator", concat(["get-policy ", [u8(0xff)], "\n"]), "unknown-command"),
+    ] {
+      reply = write_bytes(connection, line, 1s)
+      expect reply.bytes() == "error {reason}\n" and reply.is_closed()
+    }
+  })
+}
+
+test "every character of a peer's token counts" {
+  with_server(() => {
+    expect command("set-policy lab allow ::/0") == "ok 0"
+    token = add_peer("ada", "lab")
+    for wrong in ["x{token[1..]}", "{token[..31]}x", "{token[..31]}", "{token}0"] {
+      expect connect_peer("ada", wrong) == "error denied\n"
+    }
+  })
+}
+
+// Returns all that Ada and a stranger are sent, in a world with or without Bo and his policy.
+fn seen_by_outsiders(has_bo: Bool) -> List<Text> {
+  var seen = List<Text>()
+  with_server(() => {
+    expect command("set-policy lab allow ::1") == "ok 0"
+    token = join("ada", "lab")
+    if has_bo {
+      expect command("set-policy vault allow 10.9.0.0/16") == "ok 0"
+      _ = join("bo", "vault")
+      expect command("set-policy vault allow 10.8.0.0/16") == "ok 1"
+    }
+
+    seen.push(receive("ada"))
+    expect command("set-policy lab allow ::2") == "ok 1"
+    seen.push(receive("ada"))
+    seen.push(send("ada", "get-prefixes vault\n"))
+    seen.push(connect_peer("ada", token))
+    for guess in [token, "short", ""] { seen.push(connect_peer("bo", guess)) }
+    seen.push(send("stranger", "login {token}\nlist-peers\n"))
+  })
+
+  seen
+}
+
+test "neither a peer nor a stranger can tell that another peer or its policy exists" {
+  expect seen_by_outsiders(true) == seen_by_outsiders(false)
+}
+
+test "whatever fails, a peer that was confirmed as moved or removed stays so" {
+  with_server(() => {
+    expect command("set-policy lab allow ::1") == "ok 0"
+    expect command("set-policy office allow ::2") == "ok 0"
+    token = join("ada", "lab")
+    (line, confirmation, changed) = each(
+      ("move-peer ada office", "ok 1", "set\nadd ::2/128\nend 1\n"),
+      ("remove-peer ada", "ok", "error denied\n"),
+    )
+    (reply, pushed) = simulate(() => (command(line), receive("ada")))
+
+    opening = connect_peer("ada", token)
+    was_dropped = opening == "set\nadd ::1/128\nend 1\n"
+    expect opening == changed or (was_dropped and reply != confirmation and pushed == "")
+  })
+}
