@@ -503,3 +503,173 @@ test "whatever fails, a peer that was confirmed as moved or removed stays so" {
     expect opening == changed or (was_dropped and reply != confirmation and pushed == "")
   })
 }
+
+// ## The server against a plain model
+
+// Generated policies name only these addresses. None is next to another, so each is its own prefix.
+table Host | family: Int | address: Str | prefix: Str {
+  printer  | 4           | "10.0.0.1"   | "10.0.0.1/32"
+  wiki     | 4           | "10.0.0.3"   | "10.0.0.3/32"
+  mail     | 6           | "fd00::1"    | "fd00::1/128"
+}
+
+type Hosts = List<Host> where it.size <= 3
+data ModelPolicy { allowed: Hosts, excluded: Hosts }
+type PolicyName = lab | office
+type PeerName = ada | bo
+
+type Action =
+  | set_policy(PolicyName, ModelPolicy)
+  | remove_policy(PolicyName)
+  | add_peer(PeerName, PolicyName)
+  | move_peer(PeerName, PolicyName)
+  | remove_peer(PeerName)
+  | reconnect(PeerName)
+  | lose_power
+
+type Actions = List<Action> where it.size <= 12
+
+// Every peer is connected, and `number` is that of its latest update.
+data ModelPeer { policy: PolicyName, token: Text, number: Int = 1 }
+
+type Model {
+  policies: Map<PolicyName, ModelPolicy> = Map(),
+  peers: Map<PeerName, ModelPeer> = Map(),
+}
+
+fn Model.routes(self, name: PeerName) -> List<Host> {
+  peer = @peers.get(name) else return []
+  ModelPolicy { allowed, excluded } = @policies[peer.policy]
+  Host.all.filter(host => allowed.has(host) and not excluded.has(host))
+}
+
+fn ModelPolicy.words(self) -> Text {
+  (allowed, excluded) =
+    (@allowed.map(host => " {host.address}"), @excluded.map(host => " {host.address}"))
+  "allow{allowed.join("")} exclude{excluded.join("")}"
+}
+
+fn update_lines(before: [Host], after: [Host]) -> Text {
+  var text = ""
+  for family in [4, 6] {
+    for (verb, set, other) in [("remove", before, after), ("add", after, before)] {
+      for host in set {
+        if host.family == family and not other.has(host) { text.add("{verb} {host.prefix}\n") }
+      }
+    }
+  }
+
+  text
+}
+
+fn Model.connect(edit self, name: PeerName) {
+  whole_set = "set\n{update_lines([], @routes(name))}end 1\n"
+  edit peer = @peers.get(name) else return
+  expect connect_peer(name.name, peer.token) == whole_set
+  expect send(name.name, "ack 1\n") == ""
+  peer.number = 1
+}
+
+fn Model.count_touched(self, before: Model) -> Int {
+  PeerName.all.count(name => @routes(name) != before.routes(name))
+}
+
+// Takes the action on both the server and the model, and checks the operator's reply.
+fn Model.act(edit self, action: Action) {
+  before = copy self
+  match action {
+    :set_policy(name, policy) => {
+      @policies[name] = policy
+      expect command("set-policy {name.name} {policy.words()}") == "ok {@count_touched(before)}"
+    }
+    :remove_policy(name) => {
+      reply = command("remove-policy {name.name}")
+      if not @policies.has(name) {
+        expect reply == "error no-such-policy"
+      } else if @peers.any((_, peer) => peer.policy == name) {
+        expect reply == "error in-use"
+      } else {
+        @policies.swap_remove(name)
+        expect reply == "ok"
+      }
+    }
+    :add_peer(name, policy) => {
+      reply = command("add-peer {name.name} {policy.name}")
+      if not @policies.has(policy) {
+        expect reply == "error no-such-policy"
+      } else if @peers.has(name) {
+        expect reply == "error exists"
+      } else {
+        @peers[name] = ModelPeer { policy, token: reply.trim_prefix("ok ") }
+        @connect(name)
+      }
+    }
+    :move_peer(name, policy) => {
+      reply = command("move-peer {name.name} {policy.name}")
+      if not @peers.has(name) {
+        expect reply == "error no-such-peer"
+      } else if not @policies.has(policy) {
+        expect reply == "error no-such-policy"
+      } else {
+        @peers[name].policy = policy
+        expect reply == "ok {@count_touched(before)}"
+      }
+    }
+    :remove_peer(name) => {
+      reply = command("remove-peer {name.name}")
+      expect reply == if @peers.has(name) { "ok" } else { "error no-such-peer" }
+      @peers.swap_remove(name)
+    }
+    :reconnect(name) => @connect(name)
+    :lose_power => {
+      power_loss()
+      start([])
+      log_in("operator")
+      for name in PeerName.all { @connect(name) }
+    }
+  }
+}
+
+// Checks all that was pushed to the peers that were connected before an action, and acknowledges
+// it.
+fn Model.check_pushes(edit self, before: Model) {
+  for name, was in before.peers {
+    lines = update_lines(before.routes(name), @routes(name))
+    goodbye = if @peers.has(name) { "" } else { "error denied\n" }
+    if lines.is_empty() {
+      expect receive(name.name) == goodbye
+      continue
+    }
+
+    number = was.number + 1
+    expect receive(name.name) == "change\n{lines}end {number}\n"
+    expect send(name.name, "ack {number}\n") == goodbye
+    if edit @peers.get(name) is some(peer) { peer.number = number }
+  }
+}
+
+fn Model.check_saved(self) {
+  for name in PolicyName.all {
+    expected = @policies.get(name).map(policy => "ok {policy.words()}") else "error no-such-policy"
+    expect command("get-policy {name.name}") == expected
+  }
+
+  listed = PeerName.all.filter_map(name => " {name.name}={(try @peers.get(name)).policy.name}")
+  expect command("list-peers") == "ok{listed.join("")}"
+}
+
+test "every reply and every push is what a plain model gives, across power failures" (
+  first: ModelPolicy,
+  actions: Actions,
+) {
+  with_server(() => {
+    var model = Model {}
+    opening: List<Action> = [:set_policy(:lab, first), :add_peer(:ada, :lab)]
+    for action in opening + actions {
+      before = copy model
+      model.act(action)
+      model.check_pushes(before)
+      model.check_saved()
+    }
+  })
+}
