@@ -421,6 +421,18 @@ test "a removed peer is disconnected at once, with no change if it had no routes
   })
 }
 
+test "a peer that's removed while its acknowledgment of a change is due still loses its routes" {
+  with_server(() => {
+    expect command("set-policy lab allow") == "ok 0"
+    _ = join("ada", "lab")
+    expect command("set-policy lab allow ::1") == "ok 1"
+    expect receive("ada") == "change\nadd ::1/128\nend 2\n"
+    expect command("remove-peer ada") == "ok"
+    expect send("ada", "ack 2\n") == "change\nremove ::1/128\nend 3\n"
+    expect send("ada", "ack 3\n") == "error denied\n"
+  })
+}
+
 test "a client has 10 seconds to sign in, and an operator may be silent for 10 minutes" {
   with_server(() => {
     connect_to("silent", each(7000, 8090))

@@ -129,10 +129,7 @@ fn saved_policy(credentials: Credentials) -> Frozen<Policy>? {
 
 // Returns once the peer's prefixes may differ from `held`'s, which they may already.
 fn wait_for_news(edit connection: listener.Connection, credentials: Credentials, held: Policy) {
-  news = database.watch(state => {
-    current = state.policy_for(credentials) else return true
-    not current.has_same_prefixes(held)
-  }) catch e {
+  news = database.watch(state => has_news(state, credentials, held)) catch e {
     logging.error("can't watch for changes", [("reason", "{e}")])
     fail Refusal.try_later
   }
@@ -141,6 +138,16 @@ fn wait_for_news(edit connection: listener.Connection, credentials: Credentials,
   connection.idle_timeout = forever  // TCP keepalive finds a peer that has gone.
   line = connection.read_line_or(max_line_size, news.key, () => news.is_due())
   if line is not none { fail Refusal.unexpected }
+}
+
+// A watch only wakes for later saves, so this has to notice one that came while an `ack` was due.
+fn has_news(state: State, credentials: Credentials, held: Policy) -> Bool {
+  claim if state.policy_for(credentials) returns found {
+    result == not (found is some(policy) and policy.reaches_same(held))
+  }
+
+  current = state.policy_for(credentials) else return true
+  not current.has_same_prefixes(held)
 }
 
 // Sends the change from `start` to `target`, or with no `start` the whole set, and waits until the
