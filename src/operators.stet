@@ -68,13 +68,18 @@ fn run(command: Command) -> List<Text> {
   // A change is only confirmed once the store has said that it's on disk.
   claim if succeeds and not is_query(command) { saved_state.Database.change returned _ }
 
-  // The policy that's saved is the one in the command.
+  // What's changed is what the command asked for.
   claim before State.set_policy(_, saved_name, policy) {
     command is :set_policy(name, allowed, excluded)
       and saved_name == name
       and policy.allowed == allowed
       and policy.excluded == excluded
   }
+
+  claim before State.remove_policy(_, name) { command == :remove_policy(name) }
+  claim before State.add_peer(_, name, peer) { command == :add_peer(name, peer.policy) }
+  claim before State.move_peer(_, name, policy) { command == :move_peer(name, policy) }
+  claim before State.remove_peer(_, name) { command == :remove_peer(name) }
 
   match command {
     :set_policy(name, allowed, excluded) => {

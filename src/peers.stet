@@ -34,7 +34,11 @@ pub fn handle_connection(edit connection: listener.Connection) {
 
   // Nothing else is sent but a refusal's fixed word, which doesn't say whether a name exists.
   claim never uses listener.Connection.send except [push, refuse]
-  claim before refuse(_, refusal) { refusal is :denied | :try_later or push_updates called }
+  claim before refuse(_, refusal) {
+    refusal is :denied
+      or push_updates called
+      or (refusal is :try_later and auth_throttle.attempt<Frozen<Policy>> returned :try_later)
+  }
 
   connection.mark_idle()
   login = connection.read_line(max_line_size).utf8_lossy()
@@ -56,6 +60,8 @@ pub fn handle_connection(edit connection: listener.Connection) {
 }
 
 fn refuse(edit connection: listener.Connection, refusal: Refusal) {
+  claim before listener.Connection.send(_, line) { line == "error {refusal.word}\n" }
+
   connection.send(refusal.line())
 }
 
@@ -170,6 +176,12 @@ fn push(
   }
 
   claim if succeeds { end_update returned _ }
+  claim updates.send_whole_set.calls.size <= 1 and updates.send_change.calls.size <= 1
+  claim never uses listener.Connection.send except [
+    updates.send_whole_set,
+    updates.send_change,
+    end_update,
+  ]
 
   _ = match start {
     none => updates.send_whole_set(edit connection, target)
