@@ -4,8 +4,10 @@ what it pushes with Python's ipaddress module. The test runner sets PROGRAM and 
 import ipaddress
 import os
 import random
+import re
 import socket
 import subprocess
+from concurrent.futures import ThreadPoolExecutor
 
 OPERATOR_PORT = int(os.environ["PORT"])
 PEER_PORT = OPERATOR_PORT + 1
@@ -13,11 +15,12 @@ OPERATOR_TOKEN = "a-token-for-this-test-only"
 FAMILIES = [(ipaddress.IPv4Address, 32), (ipaddress.IPv6Address, 128)]
 
 
-def start():
+def start(data):
     command = [os.environ["PROGRAM"], "--operators", f"127.0.0.1:{OPERATOR_PORT}",
-               "--peers", f"127.0.0.1:{PEER_PORT}"]
+               "--peers", f"127.0.0.1:{PEER_PORT}", "--data", data]
     environment = {**os.environ, "OPERATOR_TOKENS": f"ann:{OPERATOR_TOKEN}"}
-    daemon = subprocess.Popen(command, env=environment, stdout=subprocess.PIPE)
+    daemon = subprocess.Popen(command, env=environment, stdout=subprocess.PIPE,
+                              stderr=open(f"{data}.log", "a"))
     for _ in range(2):
         assert daemon.stdout.readline(), "the daemon didn't start"
     return daemon
@@ -155,7 +158,35 @@ def check_largest_policies(operator):
     return login, peer.routes
 
 
-daemon = start()
+def ask_all(lines):
+    """Returns the replies in order. Many operators share the work, so that they share each sync."""
+    def ask_some(some_lines):
+        operator = Operator()
+        return [operator.ask(line) for line in some_lines]
+
+    with ThreadPoolExecutor(100) as pool:
+        shares = pool.map(ask_some, [lines[at:at + 1000] for at in range(0, len(lines), 1000)])
+        return [reply for share in shares for reply in share]
+
+
+def check_most_policies_and_peers(operator):
+    """Needs an empty store, and its log in most.log. Returns the last peer's login."""
+    names = [f"{i:064}" for i in range(100_000)]
+    assert set(ask_all([f"set-policy {name} allow ::1" for name in names])) == {"ok 0"}
+    replies = ask_all([f"add-peer {name} {names[0]}" for name in names])
+    assert all(reply.startswith("ok ") for reply in replies) and len(set(replies)) == 100_000
+    assert operator.ask("set-policy one-more allow") == "error full"
+    assert operator.ask(f"add-peer one-more {names[0]}") == "error full"
+
+    assert operator.ask(f"set-policy {names[0]} allow ::2") == "ok 100000"
+    with open("most.log") as log:
+        assert " ".join(re.findall(r'peers touched .* peers="(.*?)"', log.read())).split() == names
+    assert operator.ask("list-policies").split()[1:] == names
+    assert operator.ask("list-peers").split()[1:] == [f"{name}={names[0]}" for name in names]
+    return f"{names[-1]} {replies[-1].split()[1]}"
+
+
+daemon = start("largest")
 try:
     operator = Operator()
     check_random_policies(operator)
@@ -164,10 +195,17 @@ try:
 
     daemon.kill()
     daemon.wait()
-    daemon = start()
+    daemon = start("largest")
     peer = Peer(login)
     assert peer.routes == routes
     daemon.terminate()
     assert daemon.wait(10) == 0
+
+    daemon = start("most")
+    login = check_most_policies_and_peers(Operator())
+    daemon.kill()
+    daemon.wait()
+    daemon = start("most")
+    assert Peer(login).routes == {"::2/128"}
 finally:
     daemon.kill()
