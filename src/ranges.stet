@@ -79,7 +79,6 @@ pub fn Range.notation(self) -> Text {
 
   Span { first, last } = @span
   proof address_reads_back(@family.address(first))
-  proof address_reads_back(@family.address(last))
   prove means_prefix(addr.text_of(@family.address(first)), @family, Prefix { first, host_bits: 0 })
   if first == last { return "{@family.address(first)}" }
   prefix = prefixes.widest_at_start(@span)

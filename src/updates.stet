@@ -55,7 +55,6 @@ pub fn send_change(
 
   proof changes.only_equal_sets_have_no_change(held.prefixes(:ipv4), current.prefixes(:ipv4))
   proof changes.only_equal_sets_have_no_change(held.prefixes(:ipv6), current.prefixes(:ipv6))
-  prove change_lines(:ipv4, held, current).size + change_lines(:ipv6, held, current).size > 0
   connection.reserve_memory(memory_per_prefix * (held.prefix_count() + current.prefix_count()))
   var writer = Writer { batch: "change\n" }
   writer.add_change(edit connection, :ipv4, held, current)

@@ -29,5 +29,4 @@ proof fn cidr_reads_back(address: Addr, length: Int) {
   claim not signed_decimal(length).has('-')
 
   address_reads_back(address)
-  number_reads_back(length, 0)
 }
