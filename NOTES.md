@@ -13,6 +13,7 @@
 5. When I reconnect I get my whole current set, whatever I missed.
 6. Only an operator can change a policy, and a peer is only sent its own set.
 7. A change that an operator was told is done survives a crash.
+8. Every peer's policy exists.
 
 ## Other rules
 - A prefix with bits set after its length, such as `10.0.0.1/8`, is refused and not rounded down. So is a range that runs backward or mixes the families.
@@ -24,3 +25,4 @@
 - A peer's token can't be changed. Remove the peer and add it again, which also ends the old token's connections.
 - A client has 10 seconds to begin signing in. An operator who is silent for 10 minutes is disconnected, but a peer may be silent for good. No heartbeats are sent.
 - A connection is closed after a failed login, an unknown command, a line that's too long (1 MiB from an operator), or any line from a peer but the `ack` that's due.
+- If standard error is a pipe or a socket and its reader falls 1 MB behind, log lines are dropped, and one line says how many. A change that touches many thousands of peers can do that, so log to a file to keep every name.

@@ -64,17 +64,44 @@ A peer sends `login NAME TOKEN`, and from then on only acknowledges updates.
 
 ## What's proved
 
-For every policy, in both families:
+**The prefixes,** for every policy, in both families:
 
-- Its prefixes cover exactly the addresses that are allowed and not excluded.
+- They cover exactly the addresses that are allowed and not excluded.
 - No two of them overlap, no two could be merged, and no set of fewer prefixes covers the same addresses.
 - The change that's worked out between two sets turns the first into the second, and names no prefix that's in both.
 - The comparison that decides whether to send anything finds two policies the same exactly when they reach the same addresses.
 
+**Reading and writing addresses.** What a text means is taken from Stet's `addr` library, and is tested against Python's `ipaddress`.
+
+- A range is accepted exactly when it's well formed, and is read as just the addresses that it names.
+- Each word of an accepted `set-policy` becomes its own range, on its own side of `exclude`. That a well-formed command is accepted, and how the other commands are read, is only tested.
+- A prefix is written with its own address and length, and a range is written as a text that means the same addresses.
+
+**The saved policies and peers.** These proofs take the store's word for how its tables work.
+
+- A peer's name and token hash give its own policy, and no other hash gives any. Making and hashing tokens is only tested.
+- Setting a policy or moving a peer reports just the peers whose addresses changed. Putting that in the reply and the log is only tested.
+- An edit changes just the policy or peer that it names. It's refused only for a missing or taken name, a policy in use or a full table.
+- Every peer's policy exists, after any command. That's also checked at run time, on every change.
+- A policy that's encoded and decoded has the same ranges, in order, and the same prefixes. The proof uses Stet's binary format, but not the store's own reader and writer, so the trip through the disk is only tested.
+
+**An operator's connection.** Stet's server library is trusted to check the token, and to sync a change before it says so.
+
+- No command runs until an operator's token has been accepted, and nothing but a command edits a policy or a peer.
+- A command that edits is only done once the store has confirmed it. The edit has the command's own names and ranges.
+
+**A peer's connection,** up to the bytes that are handed to the socket library:
+
+- Each update leads to the policy that's saved for the name and token on the login line, or to no routes once they no longer work.
+- The first update is the whole set. Each later one is the change from the set that the peer last acknowledged, and is never empty.
+- An update has exactly the lines for those prefixes, in order, and ends with the next number. Only the `ack` of that number lets the session go on.
+- Apart from updates, a peer is only sent an error's fixed word. A failed login gets `denied`, or `try-later` if it's throttled, whether or not the name exists.
+- A session only waits for news once its peer has acknowledged the addresses that it last read. That a later edit wakes it is only tested.
+
 ## What's only tested
 
-- Reading ranges from text and writing prefixes as text. The built daemon's pushes are compared with Python's `ipaddress`, up to the largest policy.
-- Delivery: that each peer is sent its own changes and nothing else, and catches up after it drops an update, is slow, or reconnects in the middle of one.
-- Signing in, the log, and that a confirmed change survives a crash, a power failure or a full disk.
-
-That every peer's policy exists is checked at run time, on every change.
+- Delivery: that every change does arrive, and that a peer catches up after it drops an update, is slow, or reconnects in the middle of one. Replies and pushes are compared with a plain model of the whole server.
+- That a peer or a stranger is sent the same whether or not another peer and its policy exist. How long a reply takes isn't compared.
+- The replies to operators, the log, the timeouts, and the limits on lines, ranges and prefixes.
+- That a confirmed change survives a crash, a power failure or a full disk.
+- The built daemon at its limits: the largest policy, and 100,000 policies and peers.
