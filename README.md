@@ -81,7 +81,7 @@ A peer sends `login NAME TOKEN`, and from then on only acknowledges updates.
 
 - A peer's name and token hash give its own policy, and no other hash gives any. Making and hashing tokens is only tested.
 - Setting a policy or moving a peer reports just the peers whose addresses changed. Putting that in the reply and the log is only tested.
-- An edit changes just the policy or peer that it names. It's refused only for a missing or taken name, a policy in use or a full table.
+- An edit changes just the policy or peer that it names. Unless saving it fails, it's refused only for a missing or taken name, a policy in use or a full table. The limits on a policy's size are checked earlier.
 - Every peer's policy exists, after any command. That's also checked at run time, on every change.
 - A policy that's encoded and decoded has the same ranges, in order, and the same prefixes. The proof uses Stet's binary format, but not the store's own reader and writer, so the trip through the disk is only tested.
 

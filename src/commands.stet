@@ -17,6 +17,10 @@ pub type Command =
   | list_peers
 
 pub fn parse(line: [u8]) -> Command {
+  claim if succeeds {
+    (result is :set_policy(_, _, _)) == (line.word_list().first() == "set-policy")
+  }
+
   // No word of a policy is dropped, misread or put on the wrong side of `exclude`.
   claim if succeeds and result is :set_policy(name, allowed, excluded) {
     words = line.word_list()

@@ -28,6 +28,7 @@ claim before operators.run inside operators.handle_connection {
 }
 
 claim never uses saved_state.Database.change except [operators.run]
+claim never uses saved_state.Database.write
 
 // There's no way to send an update but the one that's proved in peers.stet.
 claim never uses updates.send_whole_set except [peers.push]
