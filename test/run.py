@@ -8,6 +8,7 @@ import re
 import socket
 import subprocess
 from concurrent.futures import ThreadPoolExecutor
+from contextlib import contextmanager
 
 OPERATOR_PORT = int(os.environ["PORT"])
 PEER_PORT = OPERATOR_PORT + 1
@@ -15,15 +16,25 @@ OPERATOR_TOKEN = "a-token-for-this-test-only"
 FAMILIES = [(ipaddress.IPv4Address, 32), (ipaddress.IPv6Address, 128)]
 
 
-def start(data):
+def start(data, **settings):
     command = [os.environ["PROGRAM"], "--operators", f"127.0.0.1:{OPERATOR_PORT}",
                "--peers", f"127.0.0.1:{PEER_PORT}", "--data", data]
-    environment = {**os.environ, "OPERATOR_TOKENS": f"ann:{OPERATOR_TOKEN}"}
+    environment = {**os.environ, "OPERATOR_TOKENS": f"ann:{OPERATOR_TOKEN}", **settings}
     daemon = subprocess.Popen(command, env=environment, stdout=subprocess.PIPE,
                               stderr=open(f"{data}.log", "a"))
     for _ in range(2):
         assert daemon.stdout.readline(), "the daemon didn't start"
     return daemon
+
+
+@contextmanager
+def running(data, **settings):
+    daemon = start(data, **settings)
+    try:
+        yield
+    finally:
+        daemon.kill()
+        daemon.wait()
 
 
 class Client:
@@ -185,6 +196,34 @@ def check_most_policies_and_peers(operator):
     assert operator.ask("list-peers").split()[1:] == [f"{name}={names[0]}" for name in names]
     return f"{names[-1]} {replies[-1].split()[1]}"
 
+
+def fill_memory(operator, ranges):
+    """Saves copies of a policy until one is refused. Returns how many were saved."""
+    count = 0
+    while (reply := operator.ask(f"set-policy copy-{count} {ranges}")) == "ok 0":
+        count += 1
+    assert reply == "error not-saved", reply
+    return count
+
+
+def wide_ranges(network, count):
+    """Returns ranges that come to 190 prefixes each."""
+    return " ".join(f"{network}:{i}::1-{network}:{i}:ffff:ffff:ffff:ffff:ffff:fffe" for i in range(count))
+
+
+def check_restart_when_full(data, ranges):
+    with running(data, STET_MEMORY="256M"):
+        operator = Operator()
+        assert operator.ask("set-policy lab allow ::1") == "ok 0"
+        login = operator.add_peer("ada", "lab")
+        count = fill_memory(operator, ranges)
+
+    with running(data, STET_MEMORY="256M"):
+        assert Peer(login).routes == {"::1/128"}
+        assert len(Operator().ask("list-policies").split()) == count + 2
+
+
+check_restart_when_full("full", f"allow {wide_ranges('fd00', 520)}")
 
 daemon = start("largest")
 try:
