@@ -212,6 +212,7 @@ def wide_ranges(network, count):
 
 
 def check_restart_when_full(data, ranges):
+    """Whatever was accepted is served after a restart, and takes no more room than it did."""
     with running(data, STET_MEMORY="256M"):
         operator = Operator()
         assert operator.ask("set-policy lab allow ::1") == "ok 0"
@@ -220,10 +221,27 @@ def check_restart_when_full(data, ranges):
 
     with running(data, STET_MEMORY="256M"):
         assert Peer(login).routes == {"::1/128"}
-        assert len(Operator().ask("list-policies").split()) == count + 2
+        operator = Operator()
+        assert len(operator.ask("list-policies").split()) == count + 2
+        for i in range(count // 20):
+            assert operator.ask(f"remove-policy copy-{i}") == "ok"
+        assert operator.ask(f"set-policy copy-0 {ranges}") == "ok 0"
 
 
-check_restart_when_full("full", f"allow {wide_ranges('fd00', 520)}")
+def check_restarts_when_full():
+    """Each part of a policy takes its turn at being the large one, at a size that's drawn."""
+    rng = random.Random(2)
+    ipv4_hosts = (f"{i >> 4}.{i % 16 << 4}.0.1" for i in range(rng.randrange(2000, 4000)))
+    for data, ranges in {
+        "ipv4-prefixes": f"allow 0.0.0.0/0 exclude {' '.join(ipv4_hosts)}",
+        "ipv6-prefixes": f"allow {wide_ranges('fd00', 520)}",
+        "allowed": "allow" + " ::1" * rng.randrange(5000, 10_000),
+        "excluded": "allow exclude" + " ::1" * rng.randrange(5000, 10_000),
+    }.items():
+        check_restart_when_full(data, ranges)
+
+
+check_restarts_when_full()
 
 daemon = start("largest")
 try:
