@@ -37,7 +37,20 @@ pub fn Policy.new(take allowed: List<Range>, take excluded: List<Range>) -> Poli
 
   ipv4 = prefixes.smallest_cover(spans_of(allowed, :ipv4), spans_of(excluded, :ipv4))
   ipv6 = prefixes.smallest_cover(spans_of(allowed, :ipv6), spans_of(excluded, :ipv6))
-  Policy { allowed, excluded, ipv4, ipv6 }
+  Policy {
+    allowed: trimmed(allowed),
+    excluded: trimmed(excluded),
+    ipv4: trimmed(ipv4),
+    ipv6: trimmed(ipv6),
+  }
+}
+
+// A policy keeps no spare room, or what fitted in memory when it was set might not fit at startup.
+fn trimmed<T>(take list: List<T>) -> List<T> {
+  claim identical(result, old list)
+
+  list.shrink_to_fit()
+  list
 }
 
 fn spans_of(listed: [Range], family: Family) -> List<Span> {
