@@ -5,6 +5,7 @@ import ipaddress
 import os
 import random
 import re
+import resource
 import socket
 import subprocess
 from concurrent.futures import ThreadPoolExecutor
@@ -16,12 +17,16 @@ OPERATOR_TOKEN = "a-token-for-this-test-only"
 FAMILIES = [(ipaddress.IPv4Address, 32), (ipaddress.IPv6Address, 128)]
 
 
-def start(data, **settings):
+def start(data, max_files=None, **settings):
+    def limit_files():
+        if max_files:
+            resource.setrlimit(resource.RLIMIT_NOFILE, (max_files, max_files))
+
     command = [os.environ["PROGRAM"], "--operators", f"127.0.0.1:{OPERATOR_PORT}",
                "--peers", f"127.0.0.1:{PEER_PORT}", "--data", data]
     environment = {**os.environ, "OPERATOR_TOKENS": f"ann:{OPERATOR_TOKEN}", **settings}
     daemon = subprocess.Popen(command, env=environment, stdout=subprocess.PIPE,
-                              stderr=open(f"{data}.log", "a"))
+                              stderr=open(f"{data}.log", "a"), preexec_fn=limit_files)
     for _ in range(2):
         assert daemon.stdout.readline(), "the daemon didn't start"
     return daemon
@@ -241,7 +246,23 @@ def check_restarts_when_full():
         check_restart_when_full(data, ranges)
 
 
+def check_leaking_peer():
+    """One peer opens more connections than the daemon has room for, and never closes any."""
+    with running("leak", max_files=512):
+        operator = Operator()
+        assert operator.ask("set-policy lab allow ::1") == "ok 0"
+        leaking, other = operator.add_peer("ada", "lab"), operator.add_peer("bo", "lab")
+        leaked = []
+        for _ in range(512):
+            leaked.append(Client(PEER_PORT, leaking))
+            if leaked[-1].lines.readline() == "set\n":
+                leaked[-1].send("ack 1")
+        assert Peer(other).routes == {"::1/128"}
+        assert Peer(leaking).routes == {"::1/128"}
+
+
 check_restarts_when_full()
+check_leaking_peer()
 
 daemon = start("largest")
 try:
