@@ -411,6 +411,46 @@ test "each of a peer's connections is kept up to date by itself" {
   })
 }
 
+// What a peer does with a new connection, once it has been sent its set.
+type Habit = acknowledge | ignore | hang_up
+data Opening { peer: PeerName, habit: Habit }
+type Openings = List<Opening> where it.size <= 12
+
+test "a peer keeps just its 16 newest connections, whatever it or another peer does" (
+  openings: Openings,
+) {
+  with_server(() => {
+    expect command("set-policy lab allow") == "ok 0"
+    peer_tokens = Map.of(PeerName.all, peer => (peer, add_peer(peer.name, "lab")))
+    first_openings = List.filled(15, Opening { peer: :ada, habit: :acknowledge })
+    var kept = List<(PeerName, Text)>(), displaced = List<Text>()
+    for at, opening in first_openings + openings {
+      Opening { peer, habit } = opening
+      connection = "connection-{at}"
+      connect_to(connection, 7000)
+      expect send(connection, "login {peer.name} {peer_tokens[peer]}\n") == "set\nend 1\n"
+      kept.push((peer, connection))
+      if kept.count(((owner, _)) => owner == peer) > 16 {
+        oldest = kept.find_where(((owner, _)) => owner == peer) else panic("it has some")
+        displaced.push(kept.remove(oldest).1)
+      }
+
+      match habit {
+        :acknowledge => _ = write_bytes(connection, "ack 1\n", 100ms)
+        :ignore => {}
+        :hang_up => {
+          close(connection)
+          _ = kept.pop()
+          wait(100ms)
+        }
+      }
+    }
+
+    for connection in displaced { expect write_bytes(connection, "", 100ms).is_closed() }
+    for (_, connection) in kept { expect not write_bytes(connection, "", 100ms).is_closed() }
+  })
+}
+
 test "a removed peer is disconnected at once, with no change if it had no routes" {
   with_server(() => {
     expect command("set-policy lab allow") == "ok 0"
