@@ -21,7 +21,7 @@
 - `set-policy` replaces the whole policy, so of two operators who edit one at once, the later one wins.
 - `get-policy` gives the ranges in the order that they were set, each as an address or a prefix if it is one.
 - An update lists IPv4 before IPv6, and within a family its removals before its additions, each in address order.
-- A peer may have several connections at once, and each is kept up to date by itself.
+- A peer may have 16 connections at once, and each is kept up to date by itself. One more resets its oldest.
 - A peer's token can't be changed. Remove the peer and add it again, which also ends the old token's connections.
 - A client has 10 seconds to begin signing in. An operator who is silent for 10 minutes is disconnected, but a peer may be silent for good. No heartbeats are sent.
 - A connection is closed after a failed login, an unknown command, a line that's too long (1 MiB from an operator), or any line from a peer but the `ack` that's due.

@@ -5,6 +5,7 @@ import server/auth_throttle
 import server/listener
 import server/saved_state
 import ./names { Name }
+import ./places { Place }
 import ./policies { Policy }
 import ./refusal { Refusal }
 import ./state { Credentials, database, State }
@@ -49,6 +50,7 @@ pub fn handle_connection(edit connection: listener.Connection) {
   match auth_throttle.attempt(source, () => saved_policy(credentials)) {
     :valid(policy) => with Log = logging.ExtraFields { fields: [("peer", "{name}")] } {
       logging.info("peer connected")
+      _place = Place(name, connection.socket)
       push_updates(edit connection, credentials, policy) catch Refusal(refusal) {
         logging.warn("peer disconnected", [("reason", "{refusal.word}")])
         refuse(edit connection, refusal)
