@@ -261,8 +261,27 @@ def check_leaking_peer():
         assert Peer(leaking).routes == {"::1/128"}
 
 
+def check_stuck_peers():
+    """Many peers stop reading in the middle of a large change, while memory is limited."""
+    with running("stuck", STET_MEMORY="128M"):
+        operator = Operator()
+        assert operator.ask("set-policy lab allow") == "ok 0"
+        stuck = [Peer(operator.add_peer(f"stuck-{i}", "lab")) for i in range(40)]
+        office = f"set-policy office allow {wide_ranges('fd00', 500)}"
+        assert operator.ask(office) == "ok 0"
+        healthy = Peer(operator.add_peer("healthy", "office"))
+
+        assert operator.set_policy("lab", largest_policy("fd01:1111:2222:3333:4444:5555::"), []) == "ok 40"
+        assert operator.ask(f"{office} 10.0.0.0/8") == "ok 1"
+        healthy.socket.settimeout(20)  # After 30 seconds the stuck peers may be disconnected.
+        healthy.apply("change")
+        assert "10.0.0.0/8" in healthy.routes
+        assert all(peer.lines.readline() == "change\n" for peer in stuck)
+
+
 check_restarts_when_full()
 check_leaking_peer()
+check_stuck_peers()
 
 daemon = start("largest")
 try:
