@@ -17,7 +17,8 @@ const login_timeout = 10s
 const ack_timeout = 30s
 
 pub const options: listener.Options = listener.Options {
-  limits: tasks.Limits { cpu: :per_slice(10s), memory: 32 << 20 },
+  // No session may use memory that grows with its policy, or stuck peers could hold up the others.
+  limits: tasks.Limits { cpu: :per_slice(10s), memory: 256 << 10 },
   idle_timeout: login_timeout,
   request_read_timeout: 10s,
   shutdown_timeout: 4s,
