@@ -1,28 +1,27 @@
-// The change that takes a peer from one set of prefixes to another, in one family.
+// The change that takes a peer from one set of prefixes to another, in one family. It removes
+// `only_in(before, after)` and adds `only_in(after, before)`. Those may be large and go to many
+// peers at once, so they're found as they're sent, and never built.
 import ./prefixes { are_in_order, Prefix }
-
-pub data Change { removed: List<Prefix>, added: List<Prefix> }
 
 pub spec fn only_in(set: [Prefix], other: [Prefix]) -> [Prefix] {
   set.filter(prefix => not other.has(prefix))
 }
 
-pub fn between(before: [Prefix], after: [Prefix]) -> Change {
-  proved require are_in_order(before) and are_in_order(after)
+pub proof fn change_gives_new_set(before: [Prefix], after: [Prefix], prefix: Prefix) {
+  claim after.has(prefix)
+    == ((before.has(prefix) and not only_in(before, after).has(prefix))
+      or only_in(after, before).has(prefix))
+}
 
-  // Applying it gives the new set.
-  claim every prefix: Prefix {
-    after.has(prefix)
-      == ((before.has(prefix) and not result.removed.has(prefix)) or result.added.has(prefix))
-  }
+// A route that stays is never disturbed.
+pub proof fn change_has_nothing_needless(before: [Prefix], after: [Prefix]) {
+  claim every prefix in only_in(before, after) { before.has(prefix) and not after.has(prefix) }
+  claim every prefix in only_in(after, before) { after.has(prefix) and not before.has(prefix) }
+}
 
-  // It has nothing needless, so a route that stays is never disturbed.
-  claim every prefix in result.removed { before.has(prefix) and not after.has(prefix) }
-  claim every prefix in result.added { after.has(prefix) and not before.has(prefix) }
-  claim are_in_order(result.removed) and are_in_order(result.added)
-  claim result.removed == only_in(before, after) and result.added == only_in(after, before)
-
-  Change { removed: without(before, after), added: without(after, before) }
+pub proof fn change_is_in_order(set: [Prefix], other: [Prefix]) {
+  require are_in_order(set)
+  claim are_in_order(only_in(set, other))
 }
 
 pub proof fn only_equal_sets_have_no_change(before: [Prefix], after: [Prefix]) {
@@ -34,32 +33,18 @@ pub proof fn only_equal_sets_have_no_change(before: [Prefix], after: [Prefix]) {
   }
 }
 
-// Returns the prefixes of `set` that aren't in `other`, by one pass through both.
-fn without(set: [Prefix], other: [Prefix]) -> List<Prefix> {
-  proved require are_in_order(set) and are_in_order(other)
-  claim every prefix: Prefix {
-    result.has(prefix) == (set.has(prefix) and not other.has(prefix))
-  }
+// Whether the first `passed` prefixes of the set are all too low to be this one.
+pub spec fn are_below(set: [Prefix], passed: Size, prefix: Prefix) -> Bool {
+  passed <= set.size and every i in 0..passed { set[i].first < prefix.first }
+}
 
-  claim are_in_order(result)
-  claim result == only_in(set, other)
+// Whether the set has the prefix. It searches on from `passed`, and leaves that ready for any
+// higher prefix, so looking up another whole set in order takes one pass.
+pub fn seek(set: [Prefix], edit passed: Size, prefix: Prefix) -> Bool {
+  proved require are_in_order(set) and are_below(set, passed, prefix)
+  claim result == set.has(prefix)
+  claim are_below(set, passed, prefix)
 
-  var kept = List<Prefix>(), next: Size = 0
-  for at, prefix in set {
-    invariant every any_prefix: Prefix {
-      kept.has(any_prefix) == (set[..at].has(any_prefix) and not other.has(any_prefix))
-    }
-
-    invariant are_in_order(kept)
-    invariant kept == only_in(set[..at], other)
-
-    // What has been passed over in `other` is too low to match any prefix that's still to come.
-    invariant next <= other.size
-      and every i in 0..next { at == set.size or other[i].first < set[at].first }
-
-    while next < other.size and other[next].first < prefix.first { next += 1 }
-    if other.get(next) != prefix { kept.push(prefix) }
-  }
-
-  kept
+  while passed < set.size and set[passed].first < prefix.first { passed += 1 }
+  set.get(passed) == prefix
 }

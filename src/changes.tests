@@ -7,6 +7,17 @@ fn set_of(ends: [(u8, u8)]) -> List<Prefix> {
   prefixes.smallest_cover(listed, [])
 }
 
+data Change { removed: List<Prefix>, added: List<Prefix> }
+
+fn without(set: [Prefix], other: [Prefix]) -> List<Prefix> {
+  var passed: Size = 0
+  set.filter(prefix => not seek(other, edit passed, prefix))
+}
+
+fn between(before: [Prefix], after: [Prefix]) -> Change {
+  Change { removed: without(before, after), added: without(after, before) }
+}
+
 test "a prefix that only gets wider is removed and added, and its neighbors are left alone" {
   change = between(set_of([(0, 3), (16, 19), (64, 64)]), set_of([(0, 3), (16, 23), (64, 64)]))
   expect change == Change { removed: set_of([(16, 19)]), added: set_of([(16, 23)]) }

@@ -1,12 +1,11 @@
 // Writes an update to a peer, up to its `end` line. README.md describes the lines.
 import server/listener
-import ./changes { only_in }
+import ./changes { are_below, only_in }
 import ./policies { Policy }
-import ./prefixes { Prefix }
+import ./prefixes { are_in_order, Prefix }
 import ./ranges { Family }
 
-const memory_per_prefix = 48  // A prefix takes 24 bytes, in a list that may be half empty.
-const batch_size = 16 << 10   // An update is written out in pieces of about this many bytes.
+const batch_size = 16 << 10  // An update is written out in pieces of about this many bytes.
 
 spec fn lines(verb: [u8], family: Family, set: [Prefix]) -> [u8] {
   claim set.is_empty() or not result.is_empty()
@@ -31,8 +30,8 @@ pub fn send_whole_set(edit connection: listener.Connection, policy: Policy) -> P
   claim never uses listener.Connection.send except [Writer.flush]
 
   var writer = Writer { batch: "set\n" }
-  writer.add_lines(edit connection, "add", :ipv4, policy.prefixes(:ipv4))
-  writer.add_lines(edit connection, "add", :ipv6, policy.prefixes(:ipv6))
+  writer.add_lines(edit connection, "add", :ipv4, policy.prefixes(:ipv4), [])
+  writer.add_lines(edit connection, "add", :ipv6, policy.prefixes(:ipv6), [])
   writer.flush(edit connection)
   writer.sent
 }
@@ -55,7 +54,6 @@ pub fn send_change(
 
   proof changes.only_equal_sets_have_no_change(held.prefixes(:ipv4), current.prefixes(:ipv4))
   proof changes.only_equal_sets_have_no_change(held.prefixes(:ipv6), current.prefixes(:ipv6))
-  connection.reserve_memory(memory_per_prefix * (held.prefix_count() + current.prefix_count()))
   var writer = Writer { batch: "change\n" }
   writer.add_change(edit connection, :ipv4, held, current)
   writer.add_change(edit connection, :ipv6, held, current)
@@ -79,26 +77,32 @@ fn Writer.add_change(
     @written() == (old self).written() + change_lines(family, held, current)
   }
 
-  change = changes.between(held.prefixes(family), current.prefixes(family))
-  @add_lines(edit connection, "remove", family, change.removed)
-  @add_lines(edit connection, "add", family, change.added)
+  (before, after) = (held.prefixes(family), current.prefixes(family))
+  @add_lines(edit connection, "remove", family, before, after)
+  @add_lines(edit connection, "add", family, after, before)
 }
 
+// Adds a line for each prefix of `set` that isn't in `other`.
 fn Writer.add_lines(
   edit self,
   edit connection: listener.Connection,
   verb: Str,
   family: Family,
   set: [Prefix],
+  other: [Prefix],
 ) {
   proved require every prefix in set { family.has_room_for(prefix) }
+  proved require are_in_order(set) and are_in_order(other)
   claim if succeeds {
-    @written() == (old self).written() + lines(verb, family, set)
+    @written() == (old self).written() + lines(verb, family, only_in(set, other))
   }
 
+  var passed: Size = 0
   for at, prefix in set {
-    invariant @written() == (old self).written() + lines(verb, family, set[..at])
+    invariant @written() == (old self).written() + lines(verb, family, only_in(set[..at], other))
+    invariant at == set.size or are_below(other, passed, set[at])
 
+    if changes.seek(other, edit passed, prefix) { continue }
     @batch.add("{verb} {family.cidr(prefix)}\n")
     if @batch.size >= batch_size { @flush(edit connection) }
   }
