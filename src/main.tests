@@ -1,7 +1,7 @@
 // These tests run the real main on a simulated network, disk and clock.
 import tasks
 import server/scenarios {
-  checkpoint, close, connect_to, count_writes_containing, power_loss, start, send_sigterm,
+  checkpoint, close, connect_to, count_writes_containing, kill, power_loss, start, send_sigterm,
   set_disk_fault, stored_rows, wait, write_bytes,
 }
 
@@ -190,6 +190,23 @@ test "a peer's token is neither saved nor logged" {
     token = add_peer("ada", "lab")
     expect token.size == 32
     expect count_writes_containing(token) == 0 and since.places_reached(token) == []
+  })
+}
+
+test "when many peers are added at once, a crash loses at most the token that was being saved" {
+  with_server(() => {
+    expect command("set-policy lab allow") == "ok 0"
+    set_disk_fault(:slow(1s))
+    var replies = send("operator", List.filled_by(20, i => "add-peer {i} lab\n").join(""))
+    wait(5s)
+    kill()
+    replies.add(receive("operator"))
+
+    set_disk_fault(:ok)
+    start([])
+    saved = stored_rows("peers").size
+    expect 3 <= saved < 20
+    expect replies.count("ok ") >= saved - 1
   })
 }
 
