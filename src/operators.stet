@@ -48,6 +48,12 @@ pub fn handle_connection(edit connection: listener.Connection, operators: config
 }
 
 fn answer_commands(edit connection: listener.Connection) {
+  // No reply is held back while a later command runs, since a crash would lose it, and it may be
+  // the only copy of a token.
+  claim before run {
+    after listener.Connection.send returned _ { listener.Connection.flush returned _ }
+  }
+
   loop {
     connection.mark_idle()
     line = connection.read_line(max_line_size)
