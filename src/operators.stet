@@ -55,6 +55,7 @@ fn answer_commands(edit connection: listener.Connection) {
   }
 
   loop {
+    connection.flush()
     connection.mark_idle()
     line = connection.read_line(max_line_size)
     words = run(commands.parse(line)) catch refusal {
