@@ -111,6 +111,23 @@ test "the log says who changed a policy, and never has their token" {
   })
 }
 
+test "the log names a change that's saved too late in a shutdown to be confirmed" {
+  with_server(() => {
+    expect command("set-policy lab allow ::1") == "ok 0"
+    since = checkpoint()
+    set_disk_fault(:slow(5s))
+    expect command("set-policy lab allow ::/0") == ""
+    send_sigterm()
+    expect receive("operator") == "error maybe-saved\n"
+
+    set_disk_fault(:ok)
+    start([])
+    log_in("operator")
+    expect command("get-prefixes lab") == "ok ::/0"
+    expect since.was_logged("set-policy lab")
+  })
+}
+
 test "a policy whose line was cut off isn't saved without its exclusions" {
   with_server(() => {
     expect send("operator", "set-policy lab allow 10.0.0.0/8") == ""
