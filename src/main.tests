@@ -128,6 +128,27 @@ test "the log names a change that's saved too late in a shutdown to be confirmed
   })
 }
 
+test "every edit that may have been saved has a log line with its operator and all of its names" {
+  with_server(() => {
+    for name in ["lab", "office"] { expect command("set-policy {name} allow") == "ok 0" }
+    _ = add_peer("ada", "lab")
+    line = each(
+      "set-policy lab allow ::1",
+      "remove-policy office",
+      "add-peer cy lab",
+      "move-peer ada office",
+      "remove-peer ada",
+    )
+    is_confirmed = each(true, false)
+    if not is_confirmed { set_disk_fault(:error) }
+
+    since = checkpoint()
+    expect command(line).starts_with(if is_confirmed { "ok" } else { "error maybe-saved" })
+    names = line.trim_suffix(" allow ::1").words().list()[1..] + [`operator="ann"`]
+    expect since.log_lines().any(logged => names.all(name => logged.contains(name)))
+  })
+}
+
 test "a policy whose line was cut off isn't saved without its exclusions" {
   with_server(() => {
     expect send("operator", "set-policy lab allow 10.0.0.0/8") == ""
