@@ -16,6 +16,21 @@ pub type Command =
   | remove_peer(Name)
   | list_peers
 
+// Returns the command's word and names, without any ranges.
+pub fn Command.summary(self) -> Text {
+  match self {
+    :set_policy(name, _, _) => "set-policy {name}"
+    :get_policy(name) => "get-policy {name}"
+    :get_prefixes(name) => "get-prefixes {name}"
+    :remove_policy(name) => "remove-policy {name}"
+    :list_policies => "list-policies"
+    :add_peer(name, policy) => "add-peer {name} {policy}"
+    :move_peer(name, policy) => "move-peer {name} {policy}"
+    :remove_peer(name) => "remove-peer {name}"
+    :list_peers => "list-peers"
+  }
+}
+
 pub fn parse(line: [u8]) -> Command {
   claim if succeeds {
     (result is :set_policy(_, _, _)) == (line.word_list().first() == "set-policy")

@@ -91,7 +91,7 @@ fn run(command: Command) -> List<Text> {
   match command {
     :set_policy(name, allowed, excluded) => {
       policy = compute_policy(allowed, excluded)
-      touched = save(state => state.set_policy(name, policy))
+      touched = save(command, state => state.set_policy(name, policy))
       log_policy_change(name, policy, touched)
       ["{touched.size}"]
     }
@@ -107,7 +107,7 @@ fn run(command: Command) -> List<Text> {
       Family.all.flat_map(family => policy.prefixes(family).map(prefix => family.cidr(prefix)))
     }
     :remove_policy(name) => {
-      save(state => state.remove_policy(name))
+      save(command, state => state.remove_policy(name))
       logging.info("policy removed", [("policy", "{name}")])
       []
     }
@@ -115,12 +115,12 @@ fn run(command: Command) -> List<Text> {
     :add_peer(name, policy) => {
       token = tokens.generate()
       peer = Peer { policy, token_hash: tokens.hash(token) }
-      save(state => state.add_peer(name, peer))
+      save(command, state => state.add_peer(name, peer))
       logging.info("peer added", [("peer", "{name}"), ("policy", "{policy}")])
       [token]
     }
     :move_peer(name, policy) => {
-      touched = if save(state => state.move_peer(name, policy)) { 1 } else { 0 }
+      touched = if save(command, state => state.move_peer(name, policy)) { 1 } else { 0 }
       logging.info("peer moved", [
         ("peer", "{name}"),
         ("policy", "{policy}"),
@@ -129,7 +129,7 @@ fn run(command: Command) -> List<Text> {
       ["{touched}"]
     }
     :remove_peer(name) => {
-      save(state => state.remove_peer(name))
+      save(command, state => state.remove_peer(name))
       logging.info("peer removed", [("peer", "{name}")])
       []
     }
@@ -164,9 +164,15 @@ fn compute_policy(allowed: List<Range>, excluded: List<Range>) -> Frozen<Policy>
 }
 
 // Runs `apply` on a draft of the State, and waits until its edits are on disk.
-fn save<T: Copy + Owned>(apply: pure fn(edit State) -> T fails Refusal uses nothing) -> T {
+fn save<T: Copy + Owned>(
+  command: Command,
+  apply: pure fn(edit State) -> T fails Refusal uses nothing,
+) -> T {
   database.change(rules.no_caller(), (state, _) => apply(edit state)) catch error.Error(failure) {
-    logging.error("can't save a change", [("reason", "{failure}")])
+    logging.error("can't save a change", [
+      ("command", "{command.summary()}"),
+      ("reason", "{failure}"),
+    ])
     fail if failure.had_no_effect() { Refusal.not_saved } else { Refusal.maybe_saved }
   }
 }
