@@ -1,6 +1,7 @@
 // Handles a peer's connection. README.md describes what's sent on it.
 import logging
 import tasks
+import u128 { U128 }
 import server/auth_throttle
 import server/listener
 import server/saved_state
@@ -42,6 +43,14 @@ pub fn handle_connection(edit connection: listener.Connection) {
       or (refusal is :try_later and auth_throttle.attempt<Frozen<Policy>> returned :try_later)
   }
 
+  // `denied` makes a peer drop its routes, so it's never said of a name and token that work.
+  claim before refuse(_, refusal) {
+    refusal is not :denied
+      or last saved_policy returned none
+      or any listener.Connection.read_line returned line { not is_well_formed_login(line) }
+        and push_updates never called
+  }
+
   connection.mark_idle()
   login = connection.read_line(max_line_size).utf8_lossy()
   ["login", word, token] = login.words().list() else return refuse(edit connection, :denied)
@@ -74,6 +83,10 @@ spec fn is_login(line: [u8], credentials: Credentials) -> Bool {
     and tokens.hash(token) == credentials.token_hash
 }
 
+spec fn is_well_formed_login(line: [u8]) -> Bool {
+  line.utf8_lossy().words().list() is ["login", name, _] and Name.of(name) is not none
+}
+
 // Only one update is on its way at a time, so each change starts from a set that the peer is known
 // to have. A slow peer skips the sets that came and went meanwhile, and nothing queues up for it.
 fn push_updates(
@@ -98,6 +111,13 @@ fn push_updates(
   // No change is missed: the session only waits once the peer has the policy that it last read.
   claim before wait_for_news(_, _, held) { has_acknowledged(held) and is_saved(held) }
 
+  // A peer is only denied once it has been removed, and has acknowledged that it has no routes.
+  claim if fails Refusal.denied {
+    last saved_policy returned none
+      and last push(_, _, _, target) returned _
+      and reaches_nothing(target)
+  }
+
   var held = first, number = 1
   push(edit connection, number, none, held)
 
@@ -120,6 +140,12 @@ fn push_updates(
 // Whether the latest update was acknowledged, and took the peer to this policy's addresses.
 spec fn has_acknowledged(policy: Policy) -> Bool {
   last push(_, _, _, target) returned _ and target.reaches_same(policy)
+}
+
+spec fn reaches_nothing(policy: Policy) -> Bool {
+  every address: U128 {
+    not policy.reaches(:ipv4, address) and not policy.reaches(:ipv6, address)
+  }
 }
 
 // Whether this is what the latest read of the saved state gave the peer.
