@@ -88,6 +88,18 @@ fn run(command: Command) -> List<Text> {
   claim before State.move_peer(_, name, policy) { command == :move_peer(name, policy) }
   claim before State.remove_peer(_, name) { command == :remove_peer(name) }
 
+  // And the edit is really made.
+  claim if succeeds {
+    match command {
+      :set_policy(_, _, _) => State.set_policy returned _
+      :remove_policy(_) => State.remove_policy returned _
+      :add_peer(_, _) => State.add_peer returned _
+      :move_peer(_, _) => State.move_peer returned _
+      :remove_peer(_) => State.remove_peer returned _
+      :get_policy(_) | :get_prefixes(_) | :list_policies | :list_peers => true
+    }
+  }
+
   match command {
     :set_policy(name, allowed, excluded) => {
       policy = compute_policy(allowed, excluded)
