@@ -8,7 +8,9 @@ A daemon that pushes each tunnel peer the smallest set of prefixes that covers i
     export TOKEN=$(head -c 16 /dev/urandom | od -An -tx1 | tr -d ' \n')
     OPERATOR_TOKENS=ann:$TOKEN tmp/main --operators 127.0.0.1:7001 --peers 127.0.0.1:7000 --data data
 
-`OPERATOR_TOKENS` has a `NAME:TOKEN` pair for each operator, with commas between them. Both ports speak lines of text over TCP, with no encryption, so keep them on a private network. The log goes to standard error, and has each change, who made it, and the peers that it touched.
+`OPERATOR_TOKENS` has a `NAME:TOKEN` pair for each operator, with commas between them. Both ports speak lines of text over TCP, with no encryption, so keep them on a private network. The log goes to standard error, and has each change, who made it, and the peers that it touched. Send it to a file, since a slow pipe can lose lines.
+
+Each connected peer needs about three of the open files that `ulimit -Hn` allows, and any more peers get `error full`. A prefix takes 24 bytes of memory, however many peers have its policy. Once three quarters of the machine's memory is in use, or of `STET_MEMORY` if that's set, edits that need more get `error not-saved`.
 
 Here an operator and then a peer connect. `>` is what they send, and `<` is what they get.
 
@@ -88,7 +90,8 @@ A peer sends `login NAME TOKEN`, and from then on only acknowledges updates.
 **An operator's connection.** Stet's server library is trusted to check the token, and to sync a change before it says so.
 
 - No command runs until an operator's token has been accepted, and nothing but a command edits a policy or a peer.
-- A command that edits is only done once the store has confirmed it. The edit has the command's own names and ranges.
+- A command that edits is only done once it has made its edit and the store has confirmed that. The edit has the command's own names and ranges.
+- No reply is held back while a later command runs.
 
 **A peer's connection,** up to the bytes that are handed to the socket library:
 
@@ -96,6 +99,7 @@ A peer sends `login NAME TOKEN`, and from then on only acknowledges updates.
 - The first update is the whole set. Each later one is the change from the set that the peer last acknowledged, and is never empty.
 - An update has exactly the lines for those prefixes, in order, and ends with the next number. Only the `ack` of that number lets the session go on.
 - Apart from updates, a peer is only sent an error's fixed word. A failed login gets `denied`, or `try-later` if it's throttled, whether or not the name exists.
+- A peer is only told `denied` if its login line is malformed, or its name and token don't work. One that's removed while it's connected has first acknowledged that it has no routes.
 - A session only waits for news once its peer has acknowledged the addresses that it last read. That a later edit wakes it is only tested.
 
 ## What's only tested
@@ -104,4 +108,5 @@ A peer sends `login NAME TOKEN`, and from then on only acknowledges updates.
 - That a peer or a stranger is sent the same whether or not another peer and its policy exist. How long a reply takes isn't compared.
 - The replies to operators, the log, the timeouts, and the limits on lines, ranges and prefixes.
 - That a confirmed change survives a crash, a power failure or a full disk.
-- The built daemon at its limits: the largest policy, and 100,000 policies and peers.
+- That a peer which leaks connections or stops reading doesn't shut out the others.
+- The built daemon at its limits: the largest policy, 100,000 policies and peers, and a restart with its memory full.
