@@ -7,6 +7,16 @@ pub spec fn only_in(set: [Prefix], other: [Prefix]) -> [Prefix] {
   set.filter(prefix => not other.has(prefix))
 }
 
+pub proof fn only_in_grows(set: [Prefix], other: [Prefix], at: Size) {
+  require at < set.size
+  claim only_in(set[..at + 1], other)
+    == if other.has(set[at]) {
+      only_in(set[..at], other)
+    } else {
+      only_in(set[..at], other) + [set[at]]
+    }
+}
+
 pub proof fn change_gives_new_set(before: [Prefix], after: [Prefix], prefix: Prefix) {
   claim after.has(prefix)
     == ((before.has(prefix) and not only_in(before, after).has(prefix))

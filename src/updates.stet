@@ -13,6 +13,11 @@ spec fn lines(verb: [u8], family: Family, set: [Prefix]) -> [u8] {
   set.flat_map(prefix => verb + " " + family.cidr_text(prefix) + "\n")
 }
 
+proof fn lines_grow(verb: [u8], family: Family, set: [Prefix], prefix: Prefix) {
+  claim lines(verb, family, set + [prefix])
+    == lines(verb, family, set) + verb + " " + family.cidr_text(prefix) + "\n"
+}
+
 spec fn change_lines(family: Family, held: Policy, current: Policy) -> [u8] {
   (before, after) = (held.prefixes(family), current.prefixes(family))
   lines("remove", family, only_in(before, after)) + lines("add", family, only_in(after, before))
@@ -102,7 +107,9 @@ fn Writer.add_lines(
     invariant @written() == (old self).written() + lines(verb, family, only_in(set[..at], other))
     invariant at == set.size or are_below(other, passed, set[at])
 
+    proof changes.only_in_grows(set, other, at)
     if changes.seek(other, edit passed, prefix) { continue }
+    proof lines_grow(verb, family, only_in(set[..at], other), prefix)
     @batch.add("{verb} {family.cidr(prefix)}\n")
     if @batch.size >= batch_size { @flush(edit connection) }
   }
