@@ -1,12 +1,7 @@
 # Notes
 
 ## Open questions about the spec
-- **May peers share a policy?** The spec gives "each peer a policy", but a change to one affects "peers". So policies have names, each peer has exactly one, and any number of peers may have the same one.
-- **Who may connect?** The spec doesn't say. Operators and peers both sign in with a token. Nothing is encrypted, so the ports belong on a network that is already private.
-- **Is `::ffff:10.0.0.1` the same address as `10.0.0.1`?** Here it isn't. The two families are kept apart, so excluding one doesn't exclude the other.
-- **How many connections may one peer have?** Here 16, so that one peer can't shut out the rest. More clients than that on one token would keep displacing each other.
-- **Must the log be complete?** Here the daemon never waits for it. If standard error is a pipe or a socket whose reader falls 1 MB behind, lines are dropped, even those of later changes, and one line says how many. A change that touches 100,000 peers logs 7 MB. A crash can also come between a save and its line. For a complete record, the changes would have to be saved with the policies.
-- **Must it always be possible to take access away?** Here it isn't. When memory is full, an edit that makes a policy larger is refused with `not-saved`, even if it only adds an exclusion, though removing a peer or a policy works. When the disk takes no writes, every edit is refused. The alternative is to withdraw routes without saving that, which a restart would undo.
+None.
 
 ## Rules that must always hold
 1. My routes cover every address that my policy allows and doesn't exclude, and no other address.
@@ -14,17 +9,29 @@
 3. When I apply a pushed change to the set that I have, I get the newly computed set.
 4. If my set didn't change, I'm sent nothing.
 5. When I reconnect I get my whole current set, whatever I missed.
-6. Only an operator can change a policy, and a peer is only sent its own set.
+6. Only an operator can change a policy or a group, and a peer is only sent its own set.
 7. A change that an operator was told is done survives a crash.
 8. Every peer's policy exists.
 9. Another peer can't keep me from connecting or from getting my changes, by holding connections open or by not reading.
-10. Policies that fitted in memory when they were set still fit after a restart.
+10. Policies and groups that fitted in memory when they were set still fit after a restart.
+11. My routes are exactly those that my policy would give with every group written out in full, as the groups are now.
+12. A group edit happens everywhere or nowhere, and I'm never sent a set from partway through it.
+13. Every group that's named exists, and no group contains itself.
 
 ## Other rules
+- Each peer has exactly one policy, and any number of peers may share it.
+- Operators and peers sign in with tokens, which travel unencrypted.
+- `::ffff:10.0.0.1` is an IPv6 address. The two families are kept apart, so excluding it doesn't exclude `10.0.0.1`.
+- The daemon never waits for its log. If standard error is a pipe or a socket whose reader falls 1 MB behind, lines are dropped, even those of later changes, and one line says how many. A crash can also come between a save and its line.
+- An edit that can't be saved is refused, even if it takes access away. When memory is full, that's any edit that needs more, though removing a peer or a policy works. When the disk takes no writes, it's every edit.
 - A prefix with bits set after its length, such as `10.0.0.1/8`, is refused and not rounded down. So is a range that runs backward or mixes the families.
 - A policy may allow nothing. Its peers get an empty set.
 - `set-policy` replaces the whole policy, so of two operators who edit one at once, the later one wins.
-- `get-policy` gives the ranges in the order that they were set, each as an address or a prefix if it is one.
+- `get-policy` and `get-group` give the items in the order that they were set, with each range as an address or a prefix if it is one.
+- If `set-group` has several faults, a malformed word is reported first, then `loop`, `no-such-group`, a limit on ranges or prefixes, and `full`.
+- If `set-group` would take several things over a limit, the reply names a group before a policy, and the edited group before any other.
+- While a group edit is worked out and saved, other edits wait their turn. Peers and queries are served meanwhile, from the state before it.
+- A group edit needs room for the old and the new prefixes of the policies that it changes, and for saving the new ones, all at once.
 - An update lists IPv4 before IPv6, and within a family its removals before its additions, each in address order.
 - A peer may have 16 connections at once, and each is kept up to date by itself. One more resets its oldest.
 - A peer's token can't be changed. Remove the peer and add it again, which also ends the old token's connections.
@@ -32,4 +39,4 @@
 - A connection is closed after a failed login, an unknown command, a line that's too long (1 MiB from an operator), or any line from a peer but the `ack` that's due.
 - An operator may send commands without waiting, and gets each reply before the next command runs.
 - When memory is nearly full, an operator's connection may be reset with no reply to a command.
-- A change that can't be confirmed is logged with its command and names, but not the peers that it may have touched.
+- A change that can't be confirmed is logged with its command and names, but not the policies or peers that it may have touched.
