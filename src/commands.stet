@@ -1,9 +1,8 @@
 // The commands that an operator can send.
+import ./items { Item, max_ranges }
 import ./names { Name }
 import ./ranges { means_range, Range }
 import ./refusal { Refusal }
-
-const max_ranges = 10_000
 
 pub type Command =
   | set_policy(name: Name, allowed: List<Range>, excluded: List<Range>)
@@ -15,8 +14,13 @@ pub type Command =
   | move_peer(name: Name, policy: Name)
   | remove_peer(Name)
   | list_peers
+  | set_group(name: Name, items: List<Item>)
+  | get_group(Name)
+  | get_uses(Name)
+  | remove_group(Name)
+  | list_groups
 
-// Returns the command's word and names, without any ranges.
+// Returns the command's word and names, without any items.
 pub fn Command.summary(self) -> Text {
   match self {
     :set_policy(name, _, _) => "set-policy {name}"
@@ -28,6 +32,11 @@ pub fn Command.summary(self) -> Text {
     :move_peer(name, policy) => "move-peer {name} {policy}"
     :remove_peer(name) => "remove-peer {name}"
     :list_peers => "list-peers"
+    :set_group(name, _) => "set-group {name}"
+    :get_group(name) => "get-group {name}"
+    :get_uses(name) => "get-uses {name}"
+    :remove_group(name) => "remove-group {name}"
+    :list_groups => "list-groups"
   }
 }
 
@@ -58,8 +67,15 @@ pub fn parse(line: [u8]) -> Command {
     ["move-peer", name, policy] => :move_peer(parse_name(name), parse_name(policy))
     ["remove-peer", name] => :remove_peer(parse_name(name))
     ["list-peers"] => :list_peers
+    ["set-group", name, ..] => :set_group(parse_name(name), parse_items(words[2..]))
+    ["get-group", name] => :get_group(parse_name(name))
+    ["get-uses", name] => :get_uses(parse_name(name))
+    ["remove-group", name] => :remove_group(parse_name(name))
+    ["list-groups"] => :list_groups
     ["set-policy" | "get-policy" | "get-prefixes" | "remove-policy" | "list-policies", ..]
-      | ["add-peer" | "move-peer" | "remove-peer" | "list-peers", ..] => fail Refusal.bad_arguments
+      | ["add-peer" | "move-peer" | "remove-peer" | "list-peers", ..]
+      | ["set-group" | "get-group" | "get-uses" | "remove-group" | "list-groups", ..] =>
+        fail Refusal.bad_arguments
     else => fail Refusal.unknown_command
   }
 }
@@ -92,6 +108,13 @@ fn parse_ranges(words: [Str]) -> List<Range> {
   }
 
   words.map(word => ranges.parse(word) else fail Refusal.bad_range)
+}
+
+fn parse_items(words: [Str]) -> List<Item> { words.map(word => parse_item(word)) }
+
+fn parse_item(word: Str) -> Item {
+  if word.strip_prefix("@") is some(name) { return :group(parse_name(name)) }
+  :range(ranges.parse(word) else fail Refusal.bad_range)
 }
 
 fn parse_name(word: Str) -> Name { Name.of(word) else fail Refusal.bad_name }

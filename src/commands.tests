@@ -21,3 +21,25 @@ test "a policy may have 10,000 ranges in all" {
   expect parse("set-policy lab allow{half} exclude{half}") succeeds
   expect parse("set-policy lab allow{half} exclude{half} ::2") fails :too_many_ranges
 }
+
+test "a group's items are ranges and other groups" {
+  expect parse("set-group all @lab ::1 @exclude")
+    == :set_group("all", [:group("lab"), :range(range("::1")), :group("exclude")])
+  expect parse("set-group all") == :set_group("all", [])
+}
+
+test "a malformed group command is refused" {
+  for line in ["set-group", "get-group", "get-uses a b", "remove-group", "list-groups a"] {
+    expect parse(line) fails :bad_arguments
+  }
+
+  for line in [
+    "set-group @a", "set-group a @", "set-group a @@b", "set-group a @B", "get-uses @a",
+  ] {
+    expect parse(line) fails :bad_name
+  }
+
+  for line in ["set-group a b", "set-group a 10.0.0.1/8", "set-group a ::/0 exclude ::1"] {
+    expect parse(line) fails :bad_range
+  }
+}

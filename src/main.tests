@@ -130,6 +130,7 @@ test "the log names a change that's saved too late in a shutdown to be confirmed
 
 test "every edit that may have been saved has a log line with its operator and all of its names" {
   with_server(() => {
+    expect command("set-group spare") == "ok 0"
     for name in ["lab", "office"] { expect command("set-policy {name} allow") == "ok 0" }
     _ = add_peer("ada", "lab")
     line = each(
@@ -138,6 +139,8 @@ test "every edit that may have been saved has a log line with its operator and a
       "add-peer cy lab",
       "move-peer ada office",
       "remove-peer ada",
+      "set-group blocked",
+      "remove-group spare",
     )
     is_confirmed = each(true, false)
     if not is_confirmed { set_disk_fault(:error) }
@@ -608,6 +611,81 @@ test "whatever fails, a peer that was confirmed as moved or removed stays so" {
     opening = connect_peer("ada", token)
     was_dropped = opening == "set\nadd ::1/128\nend 1\n"
     expect opening == changed or (was_dropped and reply != confirmation and pushed == "")
+  })
+}
+
+// ## Groups
+
+// Sends each command in turn, and checks its reply.
+fn expect_replies(exchanges: [(Str, Str)]) {
+  for (line, reply) in exchanges { expect command(line) == reply }
+}
+
+test "groups are set, read and removed, and survive a power failure" {
+  with_server(() => {
+    expect_replies([
+      ("list-groups", "ok"),
+      ("set-group lab fd00::/64 10.0.0.0-10.0.0.255 10.0.0.9/32", "ok 0"),
+      ("set-group empty", "ok 0"),
+      ("set-group site @lab ::1 @empty @lab", "ok 0"),
+      ("set-group all @site @lab", "ok 0"),
+    ])
+
+    power_loss()
+    start([])
+    log_in("operator")
+    expect_replies([
+      ("list-groups", "ok all empty lab site"),
+      ("get-group lab", "ok fd00::/64 10.0.0.0/24 10.0.0.9"),
+      ("get-group empty", "ok"),
+      ("get-group site", "ok @lab ::1 @empty @lab"),
+      ("get-uses lab", "ok @all @site"),
+      ("get-uses empty", "ok @site"),
+      ("get-uses all", "ok"),
+      ("remove-group empty", "error in-use"),
+      ("set-group site @lab", "ok 0"),
+      ("remove-group empty", "ok"),
+      ("remove-group empty", "error no-such-group"),
+      ("get-group empty", "error no-such-group"),
+      ("get-uses empty", "error no-such-group"),
+      ("set-group site @empty", "error no-such-group"),
+    ])
+  })
+}
+
+test "a group can't contain itself, directly or through others" {
+  with_server(() => {
+    expect_replies([
+      ("set-group a @a", "error loop"),
+      ("list-groups", "ok"),
+      ("set-group a ::1", "ok 0"),
+      ("set-group b @a", "ok 0"),
+      ("set-group c @b", "ok 0"),
+      ("set-group a ::2 @a", "error loop"),
+      ("set-group a ::2 @c", "error loop"),
+      ("get-group a", "ok ::1"),
+      ("set-group b", "ok 0"),
+      ("set-group a @c @b", "ok 0"),
+    ])
+  })
+}
+
+test "a group counts each time that it's written, and the one that would be too large is named" {
+  with_server(() => {
+    expect_replies([
+      ("set-group z{" ::1".repeat(10_001)}", "error too-many-ranges @z"),
+      ("set-group z{" ::1".repeat(10_000)}", "ok 0"),
+      ("set-group m @z", "error too-many-ranges @m"),
+      ("set-group z", "ok 0"),
+      ("set-group m @z @z", "ok 0"),
+
+      // This counts 4, plus three times what z does.
+      ("set-group a @z @m", "ok 0"),
+      ("set-group z{" ::1".repeat(3_333)}", "error too-many-ranges @a"),
+      ("get-group z", "ok"),
+      ("set-group z{" ::1".repeat(3_332)}", "ok 0"),
+      ("set-group a @z @m ::1", "error too-many-ranges @a"),
+    ])
   })
 }
 

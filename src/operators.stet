@@ -9,10 +9,11 @@ import server/listener
 import server/rules
 import server/saved_state
 import ./commands { Command }
+import ./items { Item, Items }
 import ./names { Name }
 import ./policies { Policy }
 import ./ranges { Family, Range }
-import ./refusal { Refusal }
+import ./refusal { OverLimit, Refusal }
 import ./state { database, Peer, State }
 import ./tokens
 
@@ -58,11 +59,14 @@ fn answer_commands(edit connection: listener.Connection) {
     connection.flush()
     connection.mark_idle()
     line = connection.read_line(max_line_size)
-    words = run(commands.parse(line)) catch refusal {
-      connection.send(refusal.line())
+    words = run(commands.parse(line)) catch failure {
+      connection.send(match failure {
+        Refusal(refusal) => refusal.line()
+        OverLimit(over) => over.line()
+      })
 
       // The client may be speaking another protocol, so its later lines mustn't run as commands.
-      if refusal is :unknown_command { return }
+      if failure is Refusal(:unknown_command) { return }
       continue
     }
 
@@ -87,6 +91,8 @@ fn run(command: Command) -> List<Text> {
   claim before State.add_peer(_, name, peer) { command == :add_peer(name, peer.policy) }
   claim before State.move_peer(_, name, policy) { command == :move_peer(name, policy) }
   claim before State.remove_peer(_, name) { command == :remove_peer(name) }
+  claim before State.set_group(_, name, items) { command == :set_group(name, items.list) }
+  claim before State.remove_group(_, name) { command == :remove_group(name) }
 
   // And the edit is really made.
   claim if succeeds {
@@ -96,7 +102,10 @@ fn run(command: Command) -> List<Text> {
       :add_peer(_, _) => State.add_peer returned _
       :move_peer(_, _) => State.move_peer returned _
       :remove_peer(_) => State.remove_peer returned _
+      :set_group(_, _) => State.set_group returned _
+      :remove_group(_) => State.remove_group returned _
       :get_policy(_) | :get_prefixes(_) | :list_policies | :list_peers => true
+      :get_group(_) | :get_uses(_) | :list_groups => true
     }
   }
 
@@ -146,11 +155,26 @@ fn run(command: Command) -> List<Text> {
       []
     }
     :list_peers => database.state().assignments().map(((name, policy)) => "{name}={policy}")
+    :set_group(name, list) => {
+      items = Frozen.of(Items(list))
+      save(command, state => state.set_group(name, items))
+      logging.info("group set", [("group", "{name}")])
+      ["0"]
+    }
+    :get_group(name) => database.state().groups.items(name).list.map(Item.notation)
+    :get_uses(name) => database.state().groups.naming(name).map(group => "@{group}")
+    :remove_group(name) => {
+      save(command, state => state.remove_group(name))
+      logging.info("group removed", [("group", "{name}")])
+      []
+    }
+    :list_groups => database.state().groups.names().map(name => "{name}")
   }
 }
 
 spec fn is_query(command: Command) -> Bool {
   command is :get_policy(_) | :get_prefixes(_) | :list_policies | :list_peers
+    or command is :get_group(_) | :get_uses(_) | :list_groups
 }
 
 fn log_policy_change(name: Name, policy: Policy, touched: [Name]) {
@@ -176,9 +200,9 @@ fn compute_policy(allowed: List<Range>, excluded: List<Range>) -> Frozen<Policy>
 }
 
 // Runs `apply` on a draft of the State, and waits until its edits are on disk.
-fn save<T: Copy + Owned>(
+fn save<T: Copy + Owned, E: Copy + Owned>(
   command: Command,
-  apply: pure fn(edit State) -> T fails Refusal uses nothing,
+  apply: pure fn(edit State) -> T fails E uses nothing,
 ) -> T {
   database.change(rules.no_caller(), (state, _) => apply(edit state)) catch error.Error(failure) {
     logging.error("can't save a change", [

@@ -10,6 +10,8 @@ pub table Refusal   | word: Str {
   too_many_prefixes | "too-many-prefixes"
   no_such_policy    | "no-such-policy"
   no_such_peer      | "no-such-peer"
+  no_such_group     | "no-such-group"
+  contains_itself   | "loop"
   exists            | "exists"
   in_use            | "in-use"
   no_ack            | "no-ack"
@@ -21,3 +23,8 @@ pub table Refusal   | word: Str {
 }
 
 pub fn Refusal.line(self) -> Text { "error {@word}\n" }
+
+// A group edit would take `culprit` over a limit. That's a policy's name, or `@` and a group's.
+pub data OverLimit { refusal: Refusal, culprit: Text }
+
+pub fn OverLimit.line(self) -> Text { "error {@refusal.word} {@culprit}\n" }

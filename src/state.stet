@@ -1,6 +1,8 @@
-// The saved policies and peers.
+// The saved policies, groups and peers.
 import server/saved_state
 import server/store
+import ./groups { Groups }
+import ./items { Items }
 import ./names { Name }
 import ./policies { Policy }
 import ./refusal { Refusal }
@@ -22,6 +24,7 @@ pub PeerIndexes is store.Indexes<Name, Peer> {
 pub type State {
   policies: store.Table<Name, Frozen<Policy>> = store.Table(max_rows: max_policies),
   peers: store.Table<Name, Peer, store.InMemory, PeerIndexes> = store.Table(max_rows: max_peers),
+  pub readonly groups: Groups = Groups(),
 }
 
 pub State is store.Tables
@@ -134,6 +137,15 @@ pub fn State.remove_policy(edit self, name: Name) {
 }
 
 fn State.is_in_use(self, policy: Name) -> Bool { @peers.count_by(it => it.policy, policy) > 0 }
+
+// ## Groups
+
+// Creates or replaces a group.
+pub fn State.set_group(edit self, name: Name, take items: Frozen<Items>) {
+  @groups.set(name, items)
+}
+
+pub fn State.remove_group(edit self, name: Name) { @groups.remove(name) }
 
 // ## Peers
 
