@@ -1,11 +1,11 @@
 // The commands that an operator can send.
 import ./items { Item, max_ranges }
 import ./names { Name }
-import ./ranges { means_range, Range }
+import ./ranges { means_range }
 import ./refusal { Refusal }
 
 pub type Command =
-  | set_policy(name: Name, allowed: List<Range>, excluded: List<Range>)
+  | set_policy(name: Name, allowed: List<Item>, excluded: List<Item>)
   | get_policy(Name)
   | get_prefixes(Name)
   | remove_policy(Name)
@@ -80,15 +80,22 @@ pub fn parse(line: [u8]) -> Command {
   }
 }
 
-// Whether the words are the allowed ranges, and then `exclude` and the excluded ones. If nothing is
+// Whether the words are the allowed items, and then `exclude` and the excluded ones. If nothing is
 // excluded, that word may be left out.
-spec fn means_policy(words: [[u8]], allowed: [Range], excluded: [Range]) -> Bool {
+spec fn means_policy(words: [[u8]], allowed: [Item], excluded: [Item]) -> Bool {
   has_right_length = words.size == allowed.size + 1 + excluded.size
       and words[allowed.size] == "exclude"
     or words.size == allowed.size and excluded.is_empty()
   has_right_length
-    and (every i, range in allowed { means_range(words[i], range) })
-    and every i, range in excluded { means_range(words[allowed.size + 1 + i], range) }
+    and (every i, item in allowed { means_item(words[i], item) })
+    and every i, item in excluded { means_item(words[allowed.size + 1 + i], item) }
+}
+
+spec fn means_item(word: [u8], item: Item) -> Bool {
+  match item {
+    :range(range) => means_range(word, range)
+    :group(name) => word == "@" + name.bytes
+  }
 }
 
 // `words` is what follows `allow`.
@@ -99,18 +106,16 @@ fn parse_set_policy(name: Name, words: [Str]) -> Command {
   }
 
   if allowed.size + excluded.size > max_ranges { fail Refusal.too_many_ranges }
-  :set_policy(name, parse_ranges(allowed), parse_ranges(excluded))
+  :set_policy(name, parse_items(allowed), parse_items(excluded))
 }
 
-fn parse_ranges(words: [Str]) -> List<Range> {
+fn parse_items(words: [Str]) -> List<Item> {
   claim if succeeds {
-    result.size == words.size and every i, range in result { means_range(words[i], range) }
+    result.size == words.size and every i, item in result { means_item(words[i], item) }
   }
 
-  words.map(word => ranges.parse(word) else fail Refusal.bad_range)
+  words.map(word => parse_item(word))
 }
-
-fn parse_items(words: [Str]) -> List<Item> { words.map(word => parse_item(word)) }
 
 fn parse_item(word: Str) -> Item {
   if word.strip_prefix("@") is some(name) { return :group(parse_name(name)) }

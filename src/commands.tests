@@ -1,10 +1,12 @@
-fn range(text: Str) -> Range { ranges.parse(text) else panic("not a range") }
+fn range(text: Str) -> Item { :range(ranges.parse(text) else panic("not a range")) }
 
 test "ranges before `exclude` are allowed, and those after it are excluded" {
   expect parse("set-policy lab allow 10.0.0.0/8 ::/0  exclude 10.1.0.0/16")
     == :set_policy("lab", [range("10.0.0.0/8"), range("::/0")], [range("10.1.0.0/16")])
   expect parse("set-policy lab allow ::1") == :set_policy("lab", [range("::1")], [])
   expect parse("set-policy lab allow") == :set_policy("lab", [], [])
+  expect parse("set-policy lab allow @exclude exclude ::1 @lab")
+    == :set_policy("lab", [:group("exclude")], [range("::1"), :group("lab")])
 }
 
 test "a malformed policy is refused" {
@@ -13,6 +15,7 @@ test "a malformed policy is refused" {
   expect parse("set-policy {"a".repeat(65)} allow") fails :bad_name
   expect parse("set-policy lab allow 10.0.0.0/8 exlude 10.1.0.0/16") fails :bad_range
   expect parse("set-policy lab allow ::/0 exclude ::1 allow ::2") fails :bad_range
+  expect parse("set-policy lab allow ::/0 exclude @") fails :bad_name
   expect parse("") fails :unknown_command
 }
 
@@ -24,7 +27,7 @@ test "a policy may have 10,000 ranges in all" {
 
 test "a group's items are ranges and other groups" {
   expect parse("set-group all @lab ::1 @exclude")
-    == :set_group("all", [:group("lab"), :range(range("::1")), :group("exclude")])
+    == :set_group("all", [:group("lab"), range("::1"), :group("exclude")])
   expect parse("set-group all") == :set_group("all", [])
 }
 

@@ -1,7 +1,9 @@
 // The saved groups, which are named lists of ranges and other groups.
 import server/store
-import ./items { Item, Items, max_ranges }
+import ./items { Definition, Item, Items, max_ranges }
 import ./names { Name }
+import ./policies { max_prefixes, Policy }
+import ./ranges { Range }
 import ./refusal { OverLimit, Refusal }
 
 const max_groups = 100_000
@@ -9,7 +11,7 @@ const max_groups = 100_000
 // Finds the rows that name a group directly.
 pub data Uses { group: store.Index<Name> }
 
-pub fn Uses.add_all(edit self, items: [Item]) {
+fn Uses.add_all(edit self, items: [Item]) {
   for item in items {
     if item is :group(name) { @group.add(name) }
   }
@@ -17,6 +19,13 @@ pub fn Uses.add_all(edit self, items: [Item]) {
 
 pub Uses is store.Indexes<Name, Frozen<Items>> {
   fn add_keys(edit self, _name: Name, items: Frozen<Items>) { @add_all(items.list) }
+}
+
+pub Uses is store.Indexes<Name, Frozen<Definition>> {
+  fn add_keys(edit self, _name: Name, definition: Frozen<Definition>) {
+    @add_all(definition.allowed.list)
+    @add_all(definition.excluded.list)
+  }
 }
 
 pub type Groups {
@@ -54,6 +63,29 @@ fn Groups.count(self, items: [Item]) -> Size {
   total
 }
 
+// Returns the items' ranges, with every group written out in full, in no particular order. Groups
+// may be nested 10,000 deep, so this doesn't recurse.
+fn Groups.write_out(self, items: [Item]) -> List<Range> {
+  var ranges = List<Range>(), pending = copy items
+  while pending.pop() is some(item) {
+    match item {
+      :range(range) => ranges.push(range)
+      :group(name) => pending.extend(@items(name).list)
+    }
+  }
+
+  ranges
+}
+
+// Returns what a policy comes to, as the groups are now.
+pub fn Groups.resolve(self, definition: Definition) -> Policy {
+  (allowed, excluded) = (definition.allowed.list[..], definition.excluded.list[..])
+  if @count(allowed) + @count(excluded) > max_ranges { fail Refusal.too_many_ranges }
+  policy = Policy.reduced(@write_out(allowed), @write_out(excluded))
+  if policy.prefix_count() > max_prefixes { fail Refusal.too_many_prefixes }
+  policy
+}
+
 // Returns the group, and all that contain it, directly or through others.
 fn Groups.dependents(self, name: Name) -> Set<Name> {
   var found = Set.of([name]), pending: List<Name> = [name]
@@ -66,8 +98,9 @@ fn Groups.dependents(self, name: Name) -> Set<Name> {
   found
 }
 
-// Creates or replaces a group. It may fail partway, and the store then discards its edits.
-pub fn Groups.set(edit self, name: Name, take items: Frozen<Items>) {
+// Creates or replaces a group, and returns its dependents. It may fail partway, and the store then
+// discards its edits.
+pub fn Groups.set(edit self, name: Name, take items: Frozen<Items>) -> Set<Name> {
   dependents = @dependents(name)
   if items.list.any(item => item is :group(inner) and dependents.has(inner)) {
     fail Refusal.contains_itself
@@ -86,6 +119,7 @@ pub fn Groups.set(edit self, name: Name, take items: Frozen<Items>) {
   }
 
   if @members.size() > max_groups { fail Refusal.full }
+  dependents
 }
 
 pub fn Groups.remove(edit self, name: Name) {

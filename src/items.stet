@@ -31,3 +31,22 @@ pub Items is StandIn {
 
   fn from_stand_in(take list: List<Item>) -> Items? { Items(list) }
 }
+
+// A policy as its operator wrote it.
+pub data Definition { allowed: Items, excluded: Items }
+
+// Whether the items are just these ranges, in order.
+pub spec fn are_ranges(items: [Item], ranges: [Range]) -> Bool {
+  items.size == ranges.size and every i, range in ranges { items[i] == :range(range) }
+}
+
+// Returns none if any item is a group.
+pub fn plain_ranges(items: [Item]) -> List<Range>? {
+  var ranges = List<Range>()
+  for item in items {
+    :range(range) = item else return none
+    ranges.push(range)
+  }
+
+  ranges
+}

@@ -689,6 +689,128 @@ test "a group counts each time that it's written, and the one that would be too 
   })
 }
 
+// Checks that a peer has been sent this change, and acknowledges it.
+fn expect_change(peer: Str, lines: [Str], number: Int) {
+  expect receive(peer) == "change\n{lines.join("\n")}\nend {number}\n"
+  expect send(peer, "ack {number}\n") == ""
+}
+
+test "one edit to a group reaches every policy and peer that depends on it" {
+  with_server(() => {
+    expect_replies([
+      ("set-group lab 10.0.0.0/24 fd00::/64", "ok 0"),
+      ("set-group blocked", "ok 0"),
+      ("set-group all @lab 10.0.1.0/24", "ok 0"),
+      ("set-policy staff allow @all exclude @blocked", "ok 0"),
+      ("set-policy guest allow 10.0.1.0/24 exclude @blocked", "ok 0"),
+      ("get-policy staff", "ok allow @all exclude @blocked"),
+      ("get-prefixes staff", "ok 10.0.0.0/23 fd00::/64"),
+      ("get-group all", "ok @lab 10.0.1.0/24"),
+      ("get-group blocked", "ok"),
+      ("list-groups", "ok all blocked lab"),
+    ])
+
+    _ = (join("ada", "staff"), join("bob", "guest"))
+    cy_token = add_peer("cy", "staff")
+    expect command("set-group blocked 10.0.0.128/25") == "ok 2"
+    expect_change("ada", ["remove 10.0.0.0/23", "add 10.0.0.0/25", "add 10.0.1.0/24"], 2)
+    expect command("set-group lab 10.0.0.0/25 fd00::/64") == "ok 0"
+    expect receive("ada") == "" and receive("bob") == ""
+
+    expect command("set-group blocked @lab 10.0.1.0/25") == "ok 3"
+    expect_change(
+      "ada",
+      ["remove 10.0.0.0/25", "remove 10.0.1.0/24", "add 10.0.1.128/25", "remove fd00::/64"],
+      3,
+    )
+    expect_change("bob", ["remove 10.0.1.0/24", "add 10.0.1.128/25"], 2)
+    expect_replies([
+      ("set-group lab 172.16.0.0/12", "ok 0"),
+      ("get-uses lab", "ok @all @blocked"),
+      ("get-uses blocked", "ok guest staff"),
+      ("remove-group lab", "error in-use"),
+      ("remove-group all", "error in-use"),
+      ("set-group lab @all", "error loop"),
+      ("set-group new @new", "error loop"),
+      ("set-policy staff allow @nope", "error no-such-group"),
+      ("get-uses nope", "error no-such-group"),
+      ("set-group lab @", "error bad-name"),
+      ("set-group lab 10.0.0.1/8", "error bad-range"),
+      ("get-group lab", "ok 172.16.0.0/12"),
+    ])
+    expect receive("ada") == "" and receive("bob") == ""
+
+    kill()
+    start([])
+    log_in("operator")
+    expect command("list-groups") == "ok all blocked lab"
+    expect connect_peer("cy", cy_token) == "set\nadd 10.0.1.128/25\nend 1\n"
+    expect send("cy", "ack 1\n") == ""
+    expect command("set-group blocked") == "ok 3"
+    expect_change("cy", ["remove 10.0.1.128/25", "add 10.0.1.0/24", "add 172.16.0.0/12"], 2)
+  })
+}
+
+test "a group edit that would take a policy over a limit names it, and changes nothing" {
+  with_server(() => {
+    scattered = List.filled_by(1_000, i => "{(i + 1).hex(1)}::1").join(" ")
+    expect_replies([
+      ("set-group big", "ok 0"),
+      ("set-policy narrow allow @big", "ok 0"),
+      ("set-policy wide allow ::/0 exclude @big", "ok 0"),
+      ("set-group big{" 10.9.9.9".repeat(9_998)}", "ok 0"),
+      ("set-group big{" 10.9.9.9".repeat(9_999)}", "error too-many-ranges wide"),
+      ("set-group big {scattered}", "error too-many-prefixes wide"),
+      ("get-prefixes narrow", "ok 10.9.9.9/32"),
+      ("get-prefixes wide", "ok ::/0"),
+
+      // The refusals of set-policy name nothing.
+      ("set-policy wide allow ::/0 ::/0 exclude @big", "error too-many-ranges"),
+      ("set-group scattered {scattered}", "ok 0"),
+      ("set-policy wide allow ::/0 exclude @scattered", "error too-many-prefixes"),
+      ("remove-policy narrow", "ok"),
+      ("remove-policy wide", "ok"),
+      ("remove-group big", "ok"),
+    ])
+  })
+}
+
+test "a policy that stops naming a group no longer follows it, even if they share a name" {
+  with_server(() => {
+    expect_replies([
+      ("set-group lab ::1", "ok 0"),
+      ("set-group zoo @lab", "ok 0"),
+      ("set-policy lab allow @lab ::3 @lab exclude ::4 @zoo @lab", "ok 0"),
+      ("get-policy lab", "ok allow @lab ::3 @lab exclude ::4 @zoo @lab"),
+      ("get-uses lab", "ok @zoo lab"),
+      ("set-policy lab allow ::3", "ok 0"),
+      ("get-uses lab", "ok @zoo"),
+      ("set-group lab ::2", "ok 0"),
+      ("get-policy lab", "ok allow ::3 exclude"),
+      ("get-prefixes lab", "ok ::3/128"),
+    ])
+  })
+}
+
+test "the log names a group edit's operator, and just the policies and peers that it touched" {
+  with_server(() => {
+    expect command("set-group blocked") == "ok 0"
+    expect command("set-policy untouched allow ::2 exclude @blocked") == "ok 0"
+    _ = add_peer("outsider", "untouched")
+    numbered = List.filled_by(17, i => "{i}-".pad_end(63, 'x'))
+    for name in numbered {
+      expect command("set-policy {name}p allow ::1 exclude @blocked") == "ok 0"
+      _ = add_peer("{name}m", "{name}p")
+    }
+
+    since = checkpoint()
+    expect command("set-group blocked ::1") == "ok 17"
+    expect since.was_logged(`group set group="blocked" policies=17 touched=17 operator="ann"`)
+    expect numbered.all(name => since.was_logged("{name}p") and since.was_logged("{name}m"))
+    expect not since.was_logged("untouched") and not since.was_logged("outsider")
+  })
+}
+
 // ## The server against a plain model
 
 // Generated policies name only these addresses. None is next to another, so each is its own prefix.

@@ -9,15 +9,14 @@ import server/listener
 import server/rules
 import server/saved_state
 import ./commands { Command }
-import ./items { Item, Items }
+import ./items { are_ranges, Definition, Item, Items, plain_ranges }
 import ./names { Name }
-import ./policies { Policy }
+import ./policies { max_prefixes, Policy }
 import ./ranges { Family, Range }
 import ./refusal { OverLimit, Refusal }
-import ./state { database, Peer, State }
+import ./state { database, Peer, State, Touched }
 import ./tokens
 
-const max_prefixes = 100_000
 const max_login_size = 1_024
 const max_line_size = 1 << 20  // This fits a policy's 10,000 ranges, at their longest.
 const login_timeout = 10s
@@ -80,11 +79,15 @@ fn run(command: Command) -> List<Text> {
   claim if succeeds and not is_query(command) { saved_state.Database.change returned _ }
 
   // What's changed is what the command asked for.
-  claim before State.set_policy(_, saved_name, policy) {
-    command is :set_policy(name, allowed, excluded)
-      and saved_name == name
-      and policy.allowed == allowed
-      and policy.excluded == excluded
+  claim before State.set_policy(_, name, policy) {
+    command is :set_policy(asked, allowed, excluded)
+      and name == asked
+      and are_ranges(allowed, policy.allowed)
+      and are_ranges(excluded, policy.excluded)
+  }
+
+  claim before State.define_policy(_, name, definition) {
+    command == :set_policy(name, definition.allowed.list, definition.excluded.list)
   }
 
   claim before State.remove_policy(_, name) { command == :remove_policy(name) }
@@ -97,7 +100,7 @@ fn run(command: Command) -> List<Text> {
   // And the edit is really made.
   claim if succeeds {
     match command {
-      :set_policy(_, _, _) => State.set_policy returned _
+      :set_policy(_, _, _) => State.set_policy returned _ or State.define_policy returned _
       :remove_policy(_) => State.remove_policy returned _
       :add_peer(_, _) => State.add_peer returned _
       :move_peer(_, _) => State.move_peer returned _
@@ -111,17 +114,28 @@ fn run(command: Command) -> List<Text> {
 
   match command {
     :set_policy(name, allowed, excluded) => {
-      policy = compute_policy(allowed, excluded)
-      touched = save(command, state => state.set_policy(name, policy))
+      (touched, policy) = match (plain_ranges(allowed), plain_ranges(excluded)) {
+        (some(allowed_ranges), some(excluded_ranges)) => {
+          plain = compute_policy(allowed_ranges, excluded_ranges)
+          (save(command, state => state.set_policy(name, plain)), plain)
+        }
+
+        // This one is worked out inside its change, where no group can be edited meanwhile.
+        else => {
+          definition = Frozen.of(Definition { allowed: Items(allowed), excluded: Items(excluded) })
+          save(command, state => (state.define_policy(name, definition), state.policy(name)))
+        }
+      }
+
       log_policy_change(name, policy, touched)
       ["{touched.size}"]
     }
     :get_policy(name) => {
-      policy = database.state().policy(name)
+      definition = database.state().definition(name)
       ["allow"]
-        + policy.allowed.map(Range.notation)
+        + definition.allowed.list.map(Item.notation)
         + ["exclude"]
-        + policy.excluded.map(Range.notation)
+        + definition.excluded.list.map(Item.notation)
     }
     :get_prefixes(name) => {
       policy = database.state().policy(name)
@@ -157,12 +171,16 @@ fn run(command: Command) -> List<Text> {
     :list_peers => database.state().assignments().map(((name, policy)) => "{name}={policy}")
     :set_group(name, list) => {
       items = Frozen.of(Items(list))
-      save(command, state => state.set_group(name, items))
-      logging.info("group set", [("group", "{name}")])
-      ["0"]
+      touched = save(command, state => state.set_group(name, items))
+      log_group_change(name, touched)
+      ["{touched.peers.size}"]
     }
     :get_group(name) => database.state().groups.items(name).list.map(Item.notation)
-    :get_uses(name) => database.state().groups.naming(name).map(group => "@{group}")
+    :get_uses(name) => {
+      state = database.state()
+      state.groups.naming(name).map(group => "@{group}")
+        + state.policies_naming([name]).map(policy => "{policy}")
+    }
     :remove_group(name) => {
       save(command, state => state.remove_group(name))
       logging.info("group removed", [("group", "{name}")])
@@ -184,11 +202,29 @@ fn log_policy_change(name: Name, policy: Policy, touched: [Name]) {
     ("touched", "{touched.size}"),
   ])
 
-  // The log cuts a field short at 1,000 bytes, which 15 names never reach.
-  for some_peers in touched.chunks(15) {
-    logging.info("peers touched", [("policy", "{name}"), ("peers", "{some_peers.join(" ")}")])
+  for peers in log_fields(touched) {
+    logging.info("peers touched", [("policy", "{name}"), ("peers", "{peers}")])
   }
 }
+
+fn log_group_change(name: Name, touched: Touched) {
+  logging.info("group set", [
+    ("group", "{name}"),
+    ("policies", "{touched.policies.size}"),
+    ("touched", "{touched.peers.size}"),
+  ])
+
+  for policies in log_fields(touched.policies) {
+    logging.info("policies touched", [("group", "{name}"), ("policies", "{policies}")])
+  }
+
+  for peers in log_fields(touched.peers) {
+    logging.info("peers touched", [("group", "{name}"), ("peers", "{peers}")])
+  }
+}
+
+// The log cuts a field short at 1,000 bytes, which 15 names never reach.
+fn log_fields(names: [Name]) -> List<Text> { names.chunks(15).map(chunk => chunk.join(" ")) }
 
 // A large policy takes a while, so it's worked out on another thread, where it holds up no peer.
 fn compute_policy(allowed: List<Range>, excluded: List<Range>) -> Frozen<Policy> {

@@ -5,6 +5,8 @@ import ./prefixes { covers, is_smallest, Prefix }
 import ./ranges { Family, Range }
 import ./spans { is_in, Span }
 
+pub const max_prefixes = 100_000
+
 pub type Policy {
   pub readonly allowed: List<Range>,
   pub readonly excluded: List<Range>,
@@ -43,6 +45,17 @@ pub fn Policy.new(take allowed: List<Range>, take excluded: List<Range>) -> Poli
     ipv4: trimmed(ipv4),
     ipv6: trimmed(ipv6),
   }
+}
+
+// Returns a policy that reaches the same addresses as `Policy(allowed, excluded)`, but keeps only
+// the ranges that are left. So a large group isn't copied into every policy that names it.
+pub fn Policy.reduced(allowed: [Range], excluded: [Range]) -> Policy {
+  Policy(ranges_left(allowed, excluded, :ipv4) + ranges_left(allowed, excluded, :ipv6), [])
+}
+
+fn ranges_left(allowed: [Range], excluded: [Range], family: Family) -> List<Range> {
+  left = spans.difference(spans_of(allowed, family), spans_of(excluded, family))
+  left.map(span => Range { family, span })
 }
 
 // A policy keeps no spare room, or what fitted in memory when it was set might not fit at startup.

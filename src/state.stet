@@ -1,11 +1,11 @@
 // The saved policies, groups and peers.
 import server/saved_state
 import server/store
-import ./groups { Groups }
-import ./items { Items }
+import ./groups { Groups, Uses }
+import ./items { Definition, Item, Items }
 import ./names { Name }
 import ./policies { Policy }
-import ./refusal { Refusal }
+import ./refusal { OverLimit, Refusal }
 import ./tokens { TokenHash }
 
 const max_policies = 100_000
@@ -25,6 +25,10 @@ pub type State {
   policies: store.Table<Name, Frozen<Policy>> = store.Table(max_rows: max_policies),
   peers: store.Table<Name, Peer, store.InMemory, PeerIndexes> = store.Table(max_rows: max_peers),
   pub readonly groups: Groups = Groups(),
+
+  // The policies that name groups, as they were written. Their rows in `policies` have what they
+  // come to, and are saved in the same change as any edit to those groups.
+  definitions: store.Table<Name, Frozen<Definition>, store.InMemory, Uses> = store.Table(),
 }
 
 pub State is store.Tables
@@ -95,6 +99,16 @@ pub fn State.policy(self, name: Name) -> Frozen<Policy> {
 
 pub fn State.policy_names(self) -> List<Name> { @policies.all().keys() }
 
+// Returns a policy as it was written.
+pub fn State.definition(self, name: Name) -> Frozen<Definition> {
+  if @definitions.get(name) is some(definition) { return definition }
+  policy = @policy(name)
+  Frozen.of(Definition {
+    allowed: Items(policy.allowed.map(range => Item.range(range))),
+    excluded: Items(policy.excluded.map(range => Item.range(range))),
+  })
+}
+
 // Creates or replaces a policy. Returns the peers whose prefixes that changes.
 pub fn State.set_policy(edit self, name: Name, take policy: Frozen<Policy>) -> List<Name> {
   // The limit is README.md's, written out so that a slip in `max_policies` is noticed.
@@ -119,7 +133,19 @@ pub fn State.set_policy(edit self, name: Name, take policy: Frozen<Policy>) -> L
   if previous is none and @policies.size() >= max_policies { fail Refusal.full }
   is_same = previous is some(was) and was.has_same_prefixes(policy)
   @policies.put(name, policy)
-  if is_same { [] } else { @peers.all_with_key(it => it.policy, name).keys() }
+  @definitions.remove(name)
+  if is_same { [] } else { @peers_with(name) }
+}
+
+// The same, for a policy that names groups.
+pub fn State.define_policy(
+  edit self,
+  name: Name,
+  take definition: Frozen<Definition>,
+) -> List<Name> {
+  touched = @set_policy(name, Frozen.of(@groups.resolve(definition)))
+  @definitions.put(name, definition)
+  touched
 }
 
 pub fn State.remove_policy(edit self, name: Name) {
@@ -134,18 +160,54 @@ pub fn State.remove_policy(edit self, name: Name) {
   if not @policies.has(name) { fail Refusal.no_such_policy }
   if @is_in_use(name) { fail Refusal.in_use }
   @policies.remove(name)
+  @definitions.remove(name)
+}
+
+fn State.peers_with(self, policy: Name) -> List<Name> {
+  @peers.all_with_key(it => it.policy, policy).keys()
 }
 
 fn State.is_in_use(self, policy: Name) -> Bool { @peers.count_by(it => it.policy, policy) > 0 }
 
 // ## Groups
 
-// Creates or replaces a group.
-pub fn State.set_group(edit self, name: Name, take items: Frozen<Items>) {
-  @groups.set(name, items)
+// The policies and peers whose prefixes a group edit changed.
+pub data Touched { policies: List<Name> = [], peers: List<Name> = [] }
+
+// Creates or replaces a group, and brings every policy that depends on it up to date. It may fail
+// partway, and the store then discards its edits.
+pub fn State.set_group(edit self, name: Name, take items: Frozen<Items>) -> Touched {
+  dependents = @groups.set(name, items)
+  var touched = Touched {}
+  for stale in @policies_naming(dependents.keys()) {
+    definition = @definitions.get(stale) else panic("the index has it")
+    policy = @groups.resolve(definition) catch refusal {
+      fail OverLimit { refusal, culprit: stale }
+    }
+
+    if policy.has_same_prefixes(@policy(stale)) { continue }
+    @policies.put(stale, Frozen.of(policy))
+    touched.policies.push(stale)
+    touched.peers.append(@peers_with(stale))
+  }
+
+  touched
 }
 
-pub fn State.remove_group(edit self, name: Name) { @groups.remove(name) }
+// Returns the policies that name any of the groups directly, each once and in order.
+pub fn State.policies_naming(self, names: [Name]) -> List<Name> {
+  var found = Set<Name>()
+  for name in names {
+    found.extend(@definitions.all_with_key(it => it.group, name).keys())
+  }
+
+  found.keys().sorted()
+}
+
+pub fn State.remove_group(edit self, name: Name) {
+  if @definitions.count_by(it => it.group, name) > 0 { fail Refusal.in_use }
+  @groups.remove(name)
+}
 
 // ## Peers
 
