@@ -43,7 +43,10 @@ fn main() {
   options = cli.read<Options>("prefix-pusher")
   tokens = config.tokens_from_env("OPERATOR_TOKENS")
   data: Path = options.data?.path() else "data"
-  with saved_state.Store = database.open_in(data) {
+
+  // A group edit saves every policy that it alters in one change, which only memory limits.
+  store_options = saved_state.Options { max_change_bytes: system.no_limit }
+  with saved_state.Store = database.open_in(data, store_options) {
     database.upkeep().run(() => {
       _ = tasks.all(
         () => serve_peers(options.peers),

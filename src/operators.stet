@@ -2,6 +2,8 @@
 import cores
 import error
 import logging
+import runtime
+import system
 import tasks
 import server/auth_throttle
 import server/config
@@ -14,7 +16,7 @@ import ./names { Name }
 import ./policies { max_prefixes, Policy }
 import ./ranges { Family, Range }
 import ./refusal { OverLimit, Refusal }
-import ./state { database, Peer, State, Touched }
+import ./state { database, NoRoom, Peer, State, Touched }
 import ./tokens
 
 const max_login_size = 1_024
@@ -94,7 +96,7 @@ fn run(command: Command) -> List<Text> {
   claim before State.add_peer(_, name, peer) { command == :add_peer(name, peer.policy) }
   claim before State.move_peer(_, name, policy) { command == :move_peer(name, policy) }
   claim before State.remove_peer(_, name) { command == :remove_peer(name) }
-  claim before State.set_group(_, name, items) { command == :set_group(name, items.list) }
+  claim before State.set_group(_, name, items, _) { command == :set_group(name, items.list) }
   claim before State.remove_group(_, name) { command == :remove_group(name) }
 
   // And the edit is really made.
@@ -170,8 +172,7 @@ fn run(command: Command) -> List<Text> {
     }
     :list_peers => database.state().assignments().map(((name, policy)) => "{name}={policy}")
     :set_group(name, list) => {
-      items = Frozen.of(Items(list))
-      touched = save(command, state => state.set_group(name, items))
+      touched = save_group(command, name, Frozen.of(Items(list)))
       log_group_change(name, touched)
       ["{touched.peers.size}"]
     }
@@ -241,10 +242,35 @@ fn save<T: Copy + Owned, E: Copy + Owned>(
   apply: pure fn(edit State) -> T fails E uses nothing,
 ) -> T {
   database.change(rules.no_caller(), (state, _) => apply(edit state)) catch error.Error(failure) {
-    logging.error("can't save a change", [
-      ("command", "{command.summary()}"),
-      ("reason", "{failure}"),
-    ])
-    fail if failure.had_no_effect() { Refusal.not_saved } else { Refusal.maybe_saved }
+    fail log_unsaved(command, "{failure}", had_no_effect: failure.had_no_effect())
   }
+}
+
+// A group edit may need any amount of memory, so it isn't held to the connection's limit. If it
+// doesn't fit in the daemon's, only the edit is stopped.
+fn save_group(command: Command, name: Name, items: Frozen<Items>) -> Touched {
+  room = spare_memory()
+  tasks.isolated(
+    tasks.Limits { memory: system.no_limit },
+    count_nested: false,
+    () => save(command, state => state.set_group(name, items, room)) catch NoRoom(_) {
+      fail log_unsaved(command, "its results don't fit in memory", had_no_effect: true)
+    },
+  ) catch tasks.StopReport(stop) {
+    fail log_unsaved(command, "{stop}", had_no_effect: not stop.had_side_effect)
+  }
+}
+
+// Once three quarters of memory is in use, the store refuses a change, and other connections begin
+// to be reset. There's always a little spare, so that an edit which frees memory can be worked out.
+fn spare_memory() -> Int {
+  limit = runtime.read(:memory_limit) else return system.no_limit
+  used = runtime.read(:memory_long_lived) else return system.no_limit
+  max(limit / 4 * 3 - used, limit / 32)
+}
+
+// Returns what the operator is told.
+fn log_unsaved(command: Command, reason: LogLine, had_no_effect: Bool) -> Refusal {
+  logging.error("can't save a change", [("command", "{command.summary()}"), ("reason", reason)])
+  if had_no_effect { :not_saved } else { :maybe_saved }
 }

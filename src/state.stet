@@ -174,11 +174,13 @@ fn State.is_in_use(self, policy: Name) -> Bool { @peers.count_by(it => it.policy
 // The policies and peers whose prefixes a group edit changed.
 pub data Touched { policies: List<Name> = [], peers: List<Name> = [] }
 
-// Creates or replaces a group, and brings every policy that depends on it up to date. It may fail
-// partway, and the store then discards its edits.
-pub fn State.set_group(edit self, name: Name, take items: Frozen<Items>) -> Touched {
+pub data NoRoom {}
+
+// Creates or replaces a group, and brings every policy that depends on it up to date, within `room`
+// bytes of memory. It may fail partway, and the store then discards its edits.
+pub fn State.set_group(edit self, name: Name, take items: Frozen<Items>, room: Int) -> Touched {
   dependents = @groups.set(name, items)
-  var touched = Touched {}
+  var touched = Touched {}, needed = 0
   for stale in @policies_naming(dependents.keys()) {
     definition = @definitions.get(stale) else panic("the index has it")
     policy = @groups.resolve(definition) catch refusal {
@@ -186,12 +188,20 @@ pub fn State.set_group(edit self, name: Name, take items: Frozen<Items>) -> Touc
     }
 
     if policy.has_same_prefixes(@policy(stale)) { continue }
+    needed += memory_to_save(policy)
+    if needed > room { fail NoRoom {} }
     @policies.put(stale, Frozen.of(policy))
     touched.policies.push(stale)
     touched.peers.append(@peers_with(stale))
   }
 
   touched
+}
+
+// This is an estimate. A prefix takes 24 bytes. A range takes 40, and up to 60 in each of the two
+// copies that the store makes of a change while it saves it.
+fn memory_to_save(policy: Policy) -> Int {
+  512 + 24 * policy.prefix_count() + 160 * policy.allowed.size
 }
 
 // Returns the policies that name any of the groups directly, each once and in order.
