@@ -811,6 +811,104 @@ test "the log names a group edit's operator, and just the policies and peers tha
   })
 }
 
+// Ada and Bo have policies that each depend on `inner`, which holds ::1. Returns their tokens.
+fn join_through_groups() -> (Text, Text) {
+  expect_replies([
+    ("set-group inner ::1", "ok 0"),
+    ("set-group outer @inner", "ok 0"),
+    ("set-policy lab allow @inner", "ok 0"),
+    ("set-policy office allow @outer", "ok 0"),
+  ])
+  (join("ada", "lab"), join("bo", "office"))
+}
+
+test "whatever fails, a group edit reaches every policy or none" {
+  with_server(() => {
+    (ada_token, bo_token) = join_through_groups()
+    (reply, pushed) =
+      simulate(() => (command("set-group inner ::2"), receive("ada") + receive("bo")))
+
+    log_in("operator")
+    address = command("get-group inner").trim_prefix("ok ")
+    expect address == "::2" or (address == "::1" and reply != "ok 2" and pushed == "")
+    expect connect_peer("ada", ada_token) == "set\nadd {address}/128\nend 1\n"
+    expect connect_peer("bo", bo_token) == "set\nadd {address}/128\nend 1\n"
+  })
+}
+
+test "a group edit that can't be saved changes nothing, and isn't pushed" {
+  with_server(() => {
+    _ = join_through_groups()
+    set_disk_fault(:full)
+    expect_replies([
+      ("set-group inner", "error not-saved"),
+      ("get-group inner", "ok ::1"),
+      ("get-prefixes office", "ok ::1/128"),
+    ])
+    expect receive("ada") == "" and receive("bo") == ""
+  })
+}
+
+// Sends two commands from two operators at once, and returns their replies.
+fn race(first: Str, second: Str) -> (Text, Text) {
+  log_in("second")
+  simulate(
+    only: [],
+    () => tasks.all(() => command(first), () => copy send("second", "{second}\n").trim_end()),
+  )
+}
+
+test "when two operators edit groups and policies at once, it's as if one had gone first" {
+  with_server(() => {
+    _ = join_through_groups()
+    for name in ["a", "b"] { expect command("set-group {name}") == "ok 0" }
+
+    // Each outcome is the two replies and then the office's prefixes, for one of the two orders.
+    (first, second, outcomes) = each(
+      (
+        "set-group inner ::2",
+        "set-policy office allow @inner exclude ::1",
+        ["ok 2, ok 0, ok ::2/128", "ok 2, ok 1, ok ::2/128"],
+      ),
+      (
+        "set-group inner ::2",
+        "set-policy office allow ::1",
+        ["ok 2, ok 1, ok ::1/128", "ok 1, ok 0, ok ::1/128"],
+      ),
+      (
+        "set-group inner ::2",
+        "set-group outer @inner ::1",
+        ["ok 2, ok 1, ok ::1/128 ::2/128", "ok 2, ok 0, ok ::1/128 ::2/128"],
+      ),
+      (
+        "set-group a @b",
+        "set-group b @a",
+        ["ok 0, error loop, ok ::1/128", "error loop, ok 0, ok ::1/128"],
+      ),
+      (
+        "remove-group a",
+        "set-policy office allow @a",
+        ["ok, error no-such-group, ok ::1/128", "error in-use, ok 1, ok"],
+      ),
+    )
+    (first_reply, second_reply) = race(first, second)
+    outcome = "{first_reply}, {second_reply}, {command("get-prefixes office")}"
+    expect outcome == outcomes[0] or outcome == outcomes[1]
+  })
+}
+
+test "two edits that each fit a policy's limit can't pass it together" {
+  with_server(() => {
+    for name in ["a", "b"] { expect command("set-group {name}") == "ok 0" }
+
+    // This policy counts 9,999.
+    expect command("set-group padding{" ::1".repeat(768)}") == "ok 0"
+    expect command("set-policy lab allow @a @b exclude{" @padding".repeat(13)}") == "ok 0"
+    (first_reply, second_reply) = race("set-group a ::1", "set-group b ::1")
+    expect [first_reply, second_reply].sorted() == ["error too-many-ranges lab", "ok 0"]
+  })
+}
+
 // ## The server against a plain model
 
 // Generated policies name only these addresses. None is next to another, so each is its own prefix.
@@ -820,14 +918,18 @@ table Host | family: Int | address: Str | prefix: Str {
   mail     | 6           | "fd00::1"    | "fd00::1/128"
 }
 
-type Hosts = List<Host> where it.size <= 3
-data ModelPolicy { allowed: Hosts, excluded: Hosts }
+type GroupName = blocked | lab | site
+type ModelItem = host(Host) | group(GroupName)
+type ModelItems = List<ModelItem> where it.size <= 3
+data ModelPolicy { allowed: ModelItems, excluded: ModelItems }
 type PolicyName = lab | office
 type PeerName = ada | bo
 
 type Action =
   | set_policy(PolicyName, ModelPolicy)
   | remove_policy(PolicyName)
+  | set_group(GroupName, ModelItems)
+  | remove_group(GroupName)
   | add_peer(PeerName, PolicyName)
   | move_peer(PeerName, PolicyName)
   | remove_peer(PeerName)
@@ -841,20 +943,55 @@ data ModelPeer { policy: PolicyName, token: Text, number: Int = 1 }
 
 type Model {
   policies: Map<PolicyName, ModelPolicy> = Map(),
+  groups: Map<GroupName, ModelItems> = Map(),
   peers: Map<PeerName, ModelPeer> = Map(),
+}
+
+// Whether `wanted` is among the items, or in a group among them, however deep.
+fn Model.includes(self, items: [ModelItem], wanted: ModelItem) -> Bool {
+  items.any(
+    item => item == wanted
+      or (item is :group(name) and @groups.get(name) is some(inner) and @includes(inner, wanted))
+  )
+}
+
+fn Model.names_unknown_group(self, items: [ModelItem]) -> Bool {
+  items.any(item => item is :group(name) and not @groups.has(name))
+}
+
+fn Model.reachable(self, policy: ModelPolicy) -> List<Host> {
+  Host.all.filter(
+    host => @includes(policy.allowed, :host(host)) and not @includes(policy.excluded, :host(host))
+  )
 }
 
 fn Model.routes(self, name: PeerName) -> List<Host> {
   peer = @peers.get(name) else return []
-  ModelPolicy { allowed, excluded } = @policies[peer.policy]
-  Host.all.filter(host => allowed.has(host) and not excluded.has(host))
+  @reachable(@policies[peer.policy])
 }
 
-fn ModelPolicy.words(self) -> Text {
-  (allowed, excluded) =
-    (@allowed.map(host => " {host.address}"), @excluded.map(host => " {host.address}"))
-  "allow{allowed.join("")} exclude{excluded.join("")}"
+// Each use has a space before it.
+fn Model.uses_of(self, name: GroupName) -> Text {
+  groups =
+    GroupName.all.filter(user => @groups.get(user) is some(items) and items.has(:group(name)))
+  policies = PolicyName.all.filter(
+    user => @policies.get(user) is some(policy)
+      and (policy.allowed + policy.excluded).has(:group(name))
+  )
+  (groups.map(user => " @{user.name}") + policies.map(user => " {user.name}")).join("")
 }
+
+// Each word has a space before it.
+fn item_words(items: [ModelItem]) -> Text {
+  words = items.map(item => match item {
+    :host(host) => " {host.address}"
+    :group(name) => " @{name.name}"
+  })
+
+  words.join("")
+}
+
+fn ModelPolicy.words(self) -> Text { "allow{item_words(@allowed)} exclude{item_words(@excluded)}" }
 
 fn update_lines(before: [Host], after: [Host]) -> Text {
   var text = ""
@@ -886,8 +1023,35 @@ fn Model.act(edit self, action: Action) {
   before = copy self
   match action {
     :set_policy(name, policy) => {
-      @policies[name] = policy
-      expect command("set-policy {name.name} {policy.words()}") == "ok {@count_touched(before)}"
+      reply = command("set-policy {name.name} {policy.words()}")
+      if @names_unknown_group(policy.allowed + policy.excluded) {
+        expect reply == "error no-such-group"
+      } else {
+        @policies[name] = policy
+        expect reply == "ok {@count_touched(before)}"
+      }
+    }
+    :set_group(name, items) => {
+      reply = command("set-group {name.name}{item_words(items)}")
+      if @includes(items, :group(name)) {
+        expect reply == "error loop"
+      } else if @names_unknown_group(items) {
+        expect reply == "error no-such-group"
+      } else {
+        @groups[name] = items
+        expect reply == "ok {@count_touched(before)}"
+      }
+    }
+    :remove_group(name) => {
+      reply = command("remove-group {name.name}")
+      if not @groups.has(name) {
+        expect reply == "error no-such-group"
+      } else if not @uses_of(name).is_empty() {
+        expect reply == "error in-use"
+      } else {
+        @groups.swap_remove(name)
+        expect reply == "ok"
+      }
     }
     :remove_policy(name) => {
       reply = command("remove-policy {name.name}")
@@ -959,6 +1123,17 @@ fn Model.check_saved(self) {
   for name in PolicyName.all {
     expected = @policies.get(name).map(policy => "ok {policy.words()}") else "error no-such-policy"
     expect command("get-policy {name.name}") == expected
+    if @policies.get(name) is some(policy) {
+      prefixes = @reachable(policy).map(host => " {host.prefix}")
+      expect command("get-prefixes {name.name}") == "ok{prefixes.join("")}"
+    }
+  }
+
+  names = GroupName.all.filter(name => @groups.has(name)).map(name => " {name.name}")
+  expect command("list-groups") == "ok{names.join("")}"
+  for name, items in @groups {
+    expect command("get-group {name.name}") == "ok{item_words(items)}"
+    expect command("get-uses {name.name}") == "ok{@uses_of(name)}"
   }
 
   listed = PeerName.all.filter_map(name => " {name.name}={(try @peers.get(name)).policy.name}")
@@ -971,7 +1146,13 @@ test "every reply and every push is what a plain model gives, across power failu
 ) {
   with_server(() => {
     var model = Model {}
-    opening: List<Action> = [:set_policy(:lab, first), :add_peer(:ada, :lab)]
+    opening: List<Action> = [
+      :set_group(:lab, [:host(:printer)]),
+      :set_group(:site, [:group(:lab), :host(:mail)]),
+      :set_group(:blocked, []),
+      :set_policy(:lab, first),
+      :add_peer(:ada, :lab),
+    ]
     for action in opening + actions {
       before = copy model
       model.act(action)
