@@ -37,13 +37,18 @@ pub data Definition { allowed: Items, excluded: Items }
 
 // Whether the items are just these ranges, in order.
 pub spec fn are_ranges(items: [Item], ranges: [Range]) -> Bool {
+  opaque
   items.size == ranges.size and every i, range in ranges { items[i] == :range(range) }
 }
 
 // Returns none if any item is a group.
 pub fn plain_ranges(items: [Item]) -> List<Range>? {
+  claim if result is some(ranges) { are_ranges(items, ranges) }
+
   var ranges = List<Range>()
-  for item in items {
+  for at, item in items {
+    invariant are_ranges(items[..at], ranges)
+
     :range(range) = item else return none
     ranges.push(range)
   }

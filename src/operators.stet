@@ -119,6 +119,7 @@ fn run(command: Command) -> List<Text> {
       (touched, policy) = match (plain_ranges(allowed), plain_ranges(excluded)) {
         (some(allowed_ranges), some(excluded_ranges)) => {
           plain = compute_policy(allowed_ranges, excluded_ranges)
+          prove are_ranges(allowed, plain.allowed) and are_ranges(excluded, plain.excluded)
           (save(command, state => state.set_policy(name, plain)), plain)
         }
 
@@ -229,6 +230,8 @@ fn log_fields(names: [Name]) -> List<Text> { names.chunks(15).map(chunk => chunk
 
 // A large policy takes a while, so it's worked out on another thread, where it holds up no peer.
 fn compute_policy(allowed: List<Range>, excluded: List<Range>) -> Frozen<Policy> {
+  claim if succeeds { result.allowed == allowed and result.excluded == excluded }
+
   cores.compute(() => {
     policy = Policy(allowed, excluded)
     if policy.prefix_count() > max_prefixes { fail Refusal.too_many_prefixes }
@@ -249,6 +252,10 @@ fn save<T: Copy + Owned, E: Copy + Owned>(
 // A group edit may need any amount of memory, so it isn't held to the connection's limit. If it
 // doesn't fit in the daemon's, only the edit is stopped.
 fn save_group(command: Command, name: Name, items: Frozen<Items>) -> Touched {
+  claim before State.set_group(_, saved_name, saved, _) {
+    saved_name == name and saved.list == items.list
+  }
+
   room = spare_memory()
   tasks.isolated(
     tasks.Limits { memory: system.no_limit },

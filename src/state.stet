@@ -87,6 +87,15 @@ spec fn State.reaches_same(self, other: State, peer: Name) -> Bool {
 
 // ## Policies
 
+// Every peer, every group and every other policy is the same in both states.
+spec fn State.differs_only_in_policy(self, before: State, policy: Name) -> Bool {
+  identical(@peers, before.peers) and identical(@groups, before.groups) and every other: Name {
+    other == policy
+      or (identical(@policies.row(other), before.policies.row(other))
+        and identical(@definitions.row(other), before.definitions.row(other)))
+  }
+}
+
 pub fn State.policy(self, name: Name) -> Frozen<Policy> {
   claim if @policies.row(name) is some(policy) {
     succeeds and identical(result, policy)
@@ -114,7 +123,9 @@ pub fn State.set_policy(edit self, name: Name, take policy: Frozen<Policy>) -> L
   // The limit is README.md's, written out so that a slip in `max_policies` is noticed.
   claim fails == (not (old @policies).has(name) and (old @policies).size() >= 100_000)
   claim if fails { identical(self, old self) }
-  claim if succeeds { identical(@policies.row(name), some(old policy)) }
+  claim if succeeds {
+    identical(@policies.row(name), some(old policy)) and not @definitions.has(name)
+  }
 
   // It reports each peer whose addresses changed, once, and no other.
   claim if succeeds {
@@ -123,18 +134,11 @@ pub fn State.set_policy(edit self, name: Name, take policy: Frozen<Policy>) -> L
     }
   }
 
-  // Other policies, and so their peers, are left as they were.
-  claim identical(@peers, old @peers)
-  claim every other: Name {
-    other == name or identical(@policies.row(other), (old @policies).row(other))
-  }
+  claim @differs_only_in_policy(old self, name)
 
-  previous = @policies.get(name)
-  if previous is none and @policies.size() >= max_policies { fail Refusal.full }
-  is_same = previous is some(was) and was.has_same_prefixes(policy)
-  @policies.put(name, policy)
+  touched = @put_policy(name, policy)
   @definitions.remove(name)
-  if is_same { [] } else { @peers_with(name) }
+  touched
 }
 
 // The same, for a policy that names groups.
@@ -143,19 +147,40 @@ pub fn State.define_policy(
   name: Name,
   take definition: Frozen<Definition>,
 ) -> List<Name> {
-  touched = @set_policy(name, Frozen.of(@groups.resolve(definition)))
+  claim if fails { identical(self, old self) }
+  claim if succeeds { identical(@definitions.row(name), some(old definition)) }
+  claim if succeeds {
+    every peer: Name {
+      result.count_of(peer) == Int(not @reaches_same(old self, peer))
+    }
+  }
+
+  claim @differs_only_in_policy(old self, name)
+
+  touched = @put_policy(name, Frozen.of(@groups.resolve(definition)))
   @definitions.put(name, definition)
   touched
+}
+
+fn State.put_policy(edit self, name: Name, take policy: Frozen<Policy>) -> List<Name> {
+  claim if succeeds {
+    every peer: Name {
+      result.count_of(peer) == Int(not @reaches_same(old self, peer))
+    }
+  }
+
+  previous = @policies.get(name)
+  if previous is none and @policies.size() >= max_policies { fail Refusal.full }
+  is_same = previous is some(was) and was.has_same_prefixes(policy)
+  @policies.put(name, policy)
+  if is_same { [] } else { @peers_with(name) }
 }
 
 pub fn State.remove_policy(edit self, name: Name) {
   claim succeeds
     == ((old @policies).has(name) and every peer: Name { (old @peers).row(peer)?.policy != name })
   claim if succeeds { @policies.row(name) is none } else { identical(self, old self) }
-  claim identical(@peers, old @peers)
-  claim every other: Name {
-    other == name or identical(@policies.row(other), (old @policies).row(other))
-  }
+  claim @differs_only_in_policy(old self, name)
 
   if not @policies.has(name) { fail Refusal.no_such_policy }
   if @is_in_use(name) { fail Refusal.in_use }
@@ -182,6 +207,8 @@ pub fn State.set_group(edit self, name: Name, take items: Frozen<Items>, room: I
   dependents = @groups.set(name, items)
   var touched = Touched {}, needed = 0
   for stale in @policies_naming(dependents.keys()) {
+    invariant every other: Name { @policies.has(other) == (old @policies).has(other) }
+
     definition = @definitions.get(stale) else panic("the index has it")
     policy = @groups.resolve(definition) catch refusal {
       fail OverLimit { refusal, culprit: stale }
@@ -221,9 +248,9 @@ pub fn State.remove_group(edit self, name: Name) {
 
 // ## Peers
 
-// Every policy and every other peer is the same in both states.
+// Every policy, every group and every other peer is the same in both states.
 spec fn State.differs_only_in_peer(self, before: State, peer: Name) -> Bool {
-  identical(@policies, before.policies) and every other: Name {
+  identical(self, State { ..before, peers: @peers }) and every other: Name {
     other == peer or @peers.row(other) == before.peers.row(other)
   }
 }
