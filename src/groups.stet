@@ -1,4 +1,6 @@
 // The saved groups, which are named lists of ranges and other groups.
+part proofs/groups
+
 import server/store
 import ./items { Definition, Item, Items, max_ranges }
 import ./names { Name }
@@ -12,7 +14,15 @@ const max_groups = 100_000
 pub data Uses { group: store.Index<Name> }
 
 fn Uses.add_all(edit self, items: [Item]) {
-  for item in items {
+  claim every name: Name {
+    @group.has(name) == ((old @group).has(name) or items.has(:group(name)))
+  }
+
+  for at, item in items {
+    invariant every name: Name {
+      @group.has(name) == ((old @group).has(name) or items[..at].has(:group(name)))
+    }
+
     if item is :group(name) { @group.add(name) }
   }
 }
@@ -41,6 +51,67 @@ pub Groups is store.Tables
 
 pub fn Groups.new() -> Groups { Groups {} }
 
+pub spec fn Groups.has(self, name: Name) -> Bool { @members.row(name) is not none }
+
+pub spec fn Groups.items_of(self, name: Name) -> [Item] {
+  if @members.row(name) is some(items) { items.list } else { [] }
+}
+
+// Every group among the items exists.
+pub spec fn Groups.has_all(self, items: [Item]) -> Bool {
+  every name: Name {
+    if items.has(:group(name)) { @has(name) }
+  }
+}
+
+spec fn Groups.saved_count(self, name: Name) -> Int { @counts.row(name) else 0 }
+
+spec fn Groups.weight(self, item: Item) -> Int {
+  match item {
+    :range(_) => 1
+    :group(name) => 1 + @saved_count(name)
+  }
+}
+
+pub spec fn Groups.count_of(self, items: [Item]) -> Int { items.sum(item => @weight(item)) }
+
+// The group names only groups that exist, and its count is right and within README.md's limit.
+spec fn Groups.is_counted(self, name: Name) -> Bool {
+  (@counts.row(name) is not none) == @has(name)
+    and @has_all(@items_of(name))
+    and @saved_count(name) == @count_of(@items_of(name))
+    and @saved_count(name) <= 10_000
+}
+
+pub spec fn Groups.is_valid(self) -> Bool {
+  every name: Name { @is_counted(name) }
+}
+
+// Whether `outer` names `inner`, directly or through at most `depth` others.
+spec fn Groups.contains(self, outer: Name, inner: Name, depth: Int) -> Bool {
+  decreases depth
+
+  depth >= 0 and any item in @items_of(outer) {
+    item is :group(name) and (name == inner or (depth > 0 and @contains(name, inner, depth - 1)))
+  }
+}
+
+pub proof fn no_group_contains_itself(groups: Groups, name: Name, depth: Int) {
+  require groups.is_valid()
+  claim not groups.contains(name, name, depth)
+
+  outer_counts_more(groups, name, name, depth)
+}
+
+// No group outside the set names one inside it.
+pub spec fn Groups.is_closed(self, set: Set<Name>) -> Bool {
+  every outer: Name {
+    every inner: Name {
+      if set.has(inner) and @items_of(outer).has(:group(inner)) { set.has(outer) }
+    }
+  }
+}
+
 pub fn Groups.items(self, name: Name) -> Frozen<Items> {
   @members.get(name) else fail Refusal.no_such_group
 }
@@ -50,13 +121,30 @@ pub fn Groups.names(self) -> List<Name> { @members.all().keys() }
 // Returns the groups that name this one directly, in order.
 pub fn Groups.naming(self, name: Name) -> List<Name> {
   if not @members.has(name) { fail Refusal.no_such_group }
+  @direct_users(name)
+}
+
+fn Groups.direct_users(self, name: Name) -> List<Name> {
+  claim every user: Name { result.has(user) == @items_of(user).has(:group(name)) }
+
   @members.all_with_key(it => it.group, name).keys()
 }
 
 // Returns what the items count toward `max_ranges`.
 fn Groups.count(self, items: [Item]) -> Size {
-  var total: Size = items.size
-  for item in items {
+  claim if succeeds { result == @count_of(items) }
+  claim succeeds == every name: Name {
+    if items.has(:group(name)) { @counts.row(name) is not none }
+  }
+
+  var total: Size = 0
+  for at, item in items {
+    invariant total == @count_of(items[..at])
+    invariant every name: Name {
+      if items[..at].has(:group(name)) { @counts.row(name) is not none }
+    }
+
+    total += 1
     if item is :group(name) { total += @counts.get(name) else fail Refusal.no_such_group }
   }
 
@@ -88,9 +176,33 @@ pub fn Groups.resolve(self, definition: Definition) -> Policy {
 
 // Returns the group, and all that contain it, directly or through others.
 fn Groups.dependents(self, name: Name) -> Set<Name> {
+  claim result.has(name) and @is_closed(result)
+
   var found = Set.of([name]), pending: List<Name> = [name]
   while pending.pop() is some(inner) {
-    for outer in @members.all_with_key(it => it.group, inner).keys() {
+    invariant found.has(name)
+    invariant every done: Name {
+      every outer: Name {
+        if found.has(done) and not pending.has(done) and @items_of(outer).has(:group(done)) {
+          found.has(outer)
+        }
+      }
+    }
+
+    outers = @direct_users(inner)
+    for at, outer in outers {
+      invariant found.has(name) and every seen in outers[..at] { found.has(seen) }
+      invariant every done: Name {
+        every user: Name {
+          if found.has(done)
+              and done != inner
+              and not pending.has(done)
+              and @items_of(user).has(:group(done)) {
+            found.has(user)
+          }
+        }
+      }
+
       if found.add(outer) { pending.push(outer) }
     }
   }
@@ -98,9 +210,28 @@ fn Groups.dependents(self, name: Name) -> Set<Name> {
   found
 }
 
+// Every other group has the same items in both.
+pub spec fn Groups.differs_only_in(self, before: Groups, name: Name) -> Bool {
+  every other: Name {
+    other == name or identical(@members.row(other), before.members.row(other))
+  }
+}
+
 // Creates or replaces a group, and returns its dependents. It may fail partway, and the store then
 // discards its edits.
 pub fn Groups.set(edit self, name: Name, take items: Frozen<Items>) -> Set<Name> {
+  claim if succeeds { @has(name) and @items_of(name) == old items.list }
+  claim @differs_only_in(old self, name)
+  claim if succeeds and (old self).is_valid() { @is_valid() }
+
+  // Only the groups that it returns are affected.
+  claim if succeeds { result.has(name) and (old self).is_closed(result) }
+  claim if succeeds {
+    every other: Name {
+      result.has(other) or @saved_count(other) == (old self).saved_count(other)
+    }
+  }
+
   dependents = @dependents(name)
   if items.list.any(item => item is :group(inner) and dependents.has(inner)) {
     fail Refusal.contains_itself
@@ -109,13 +240,27 @@ pub fn Groups.set(edit self, name: Name, take items: Frozen<Items>) -> Set<Name>
   // A group counts more than any that it names, so this puts it after them.
   inner_first = dependents.keys().sorted_by(group => @counts.get(group) else 0)
   @members.put(name, items)
-  for group in inner_first {
+  spec edited = self
+  proof if (old self).is_valid() {
+    ready_to_recount(old self, self, name, dependents, inner_first)
+  }
+
+  for at, group in inner_first {
+    invariant identical(@members, edited.members)
+    invariant every other: Name {
+      dependents.has(other) or @counts.row(other) == (old @counts).row(other)
+    }
+
+    invariant if (old self).is_valid() { @is_counted_up_to(inner_first, at) }
+
+    spec before = self
     count = @count(@items(group).list)
     if count > max_ranges {
       fail OverLimit { refusal: :too_many_ranges, culprit: "@{group}" }
     }
 
     @counts.put(group, count)
+    proof if (old self).is_valid() { recount_step(before, self, inner_first, at) }
   }
 
   if @members.size() > max_groups { fail Refusal.full }
@@ -123,8 +268,26 @@ pub fn Groups.set(edit self, name: Name, take items: Frozen<Items>) -> Set<Name>
 }
 
 pub fn Groups.remove(edit self, name: Name) {
+  claim succeeds
+    == ((old self).has(name)
+      and every user: Name { not (old self).items_of(user).has(:group(name)) })
+  claim if succeeds { not @has(name) } else { identical(self, old self) }
+  claim @differs_only_in(old self, name)
+  claim every other: Name {
+    other == name or @saved_count(other) == (old self).saved_count(other)
+  }
+
+  claim if (old self).is_valid() { @is_valid() }
+
   if not @members.has(name) { fail Refusal.no_such_group }
   if @members.count_by(it => it.group, name) > 0 { fail Refusal.in_use }
   @members.remove(name)
   @counts.remove(name)
+  prove if (old self).is_valid() {
+    every other: Name { @is_counted(other) }
+  } by {
+    prove every other: Name { @is_counted(other) } by {
+      same_count(old self, self, @items_of(other))
+    }
+  }
 }

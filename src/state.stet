@@ -58,6 +58,9 @@ pub State is saved_state.Stored {
     // The rules above only look at the rows that changed, and this is what they add up to.
     if not tx.skips_proof {
       proved require if before.is_valid() { after.is_valid() }
+
+      // This is only proved, and doesn't run.
+      proved require if before.groups.is_valid() { after.groups.is_valid() }
     }
   }
 }
@@ -69,7 +72,7 @@ spec fn State.is_valid(self) -> Bool {
   }
 }
 
-pub proof fn new_state_is_valid() { claim State {}.is_valid() }
+pub proof fn new_state_is_valid() { claim State {}.is_valid() and State {}.groups.is_valid() }
 
 // The policy that a peer has.
 spec fn State.policy_of(self, peer: Name) -> Frozen<Policy>? {
@@ -204,6 +207,8 @@ pub data NoRoom {}
 // Creates or replaces a group, and brings every policy that depends on it up to date, within `room`
 // bytes of memory. It may fail partway, and the store then discards its edits.
 pub fn State.set_group(edit self, name: Name, take items: Frozen<Items>, room: Int) -> Touched {
+  claim if succeeds and (old self).groups.is_valid() { @groups.is_valid() }
+
   dependents = @groups.set(name, items)
   var touched = Touched {}, needed = 0
   for stale in @policies_naming(dependents.keys()) {

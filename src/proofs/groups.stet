@@ -1,0 +1,141 @@
+// Lemmas for groups.stet.
+part of groups
+
+// ## Counts
+
+// A count depends only on the counts of the groups that are named.
+pub proof fn same_count(a: Groups, b: Groups, items: [Item]) {
+  claim if every name: Name {
+    if items.has(:group(name)) { a.saved_count(name) == b.saved_count(name) }
+  } {
+    a.count_of(items) == b.count_of(items)
+  }
+
+  if every item in items { a.weight(item) == b.weight(item) } {
+    sum_same(items, item => a.weight(item), item => b.weight(item))
+  }
+}
+
+proof fn user_counts_more(groups: Groups, user: Name, name: Name) {
+  require groups.is_valid()
+  claim if groups.items_of(user).has(:group(name)) {
+    groups.saved_count(user) > groups.saved_count(name)
+  }
+
+  prove groups.is_counted(user)
+
+  if groups.items_of(user).find(:group(name)) is some(at) {
+    sum_without(groups.items_of(user), at, item => groups.weight(item))
+    prove groups.count_of(groups.items_of(user).without(at)) >= 0
+  }
+}
+
+proof fn outer_counts_more(groups: Groups, outer: Name, inner: Name, depth: Int) {
+  require groups.is_valid()
+  claim if groups.contains(outer, inner, depth) {
+    groups.saved_count(outer) > groups.saved_count(inner)
+  }
+
+  decreases max(depth, 0)
+
+  prove every name: Name {
+    if groups.items_of(outer).has(:group(name))
+        and (name == inner or (depth > 0 and groups.contains(name, inner, depth - 1))) {
+      groups.saved_count(outer) > groups.saved_count(inner)
+    }
+  } by {
+    user_counts_more(groups, outer, name)
+    if depth > 0 { outer_counts_more(groups, name, inner, depth - 1) }
+  }
+}
+
+// A group that names one in the list comes later in the list.
+spec fn Groups.is_inner_first(self, order: [Name]) -> Bool {
+  every j in 0..order.size {
+    every user: Name {
+      if @items_of(user).has(:group(order[j])) { order[j + 1..].has(user) }
+    }
+  }
+}
+
+// Only the groups from `done` on are left to recount.
+spec fn Groups.is_counted_up_to(self, order: [Name], done: Int) -> Bool {
+  0 <= done <= order.size
+    and @is_inner_first(order)
+    and (every name: Name { order[done..].has(name) or @is_counted(name) })
+    and every name: Name {
+      if @counts.row(name) is not none { @has(name) }
+    }
+}
+
+proof fn ready_to_recount(
+  before: Groups,
+  after: Groups,
+  name: Name,
+  dependents: Set<Name>,
+  order: [Name],
+) {
+  require before.is_valid() and before.is_closed(dependents) and dependents.has(name)
+  require after.has(name)
+    and after.differs_only_in(before, name)
+    and identical(after.counts, before.counts)
+  require every inner: Name {
+    if after.items_of(name).has(:group(inner)) { not dependents.has(inner) }
+  }
+
+  require every group: Name { order.has(group) == dependents.has(group) }
+  require every j in 0..order.size {
+    every i in 0..j { before.saved_count(order[i]) <= before.saved_count(order[j]) }
+  }
+
+  claim after.is_counted_up_to(order, 0)
+
+  prove every j in 0..order.size {
+    every user: Name {
+      if after.items_of(user).has(:group(order[j])) { order[j + 1..].has(user) }
+    }
+  } by {
+    prove dependents.has(order[j]) and user != name
+    prove before.items_of(user).has(:group(order[j]))
+    user_counts_more(before, user, order[j])
+    prove order.has(user)
+  }
+
+  prove every other: Name {
+    if other != name { after.is_counted(other) }
+  } by {
+    prove before.is_counted(other)
+    same_count(before, after, before.items_of(other))
+  }
+
+  prove every other: Name {
+    if after.counts.row(other) is not none { after.has(other) }
+  } by {
+    prove before.is_counted(other)
+  }
+}
+
+proof fn recount_step(before: Groups, after: Groups, order: [Name], at: Int) {
+  require before.is_counted_up_to(order, at) and at < order.size
+  require identical(after.members, before.members) and before.has(order[at])
+  require every name: Name {
+    name == order[at] or after.counts.row(name) == before.counts.row(name)
+  }
+
+  require after.counts.row(order[at]) is some(count)
+    and count == before.count_of(before.items_of(order[at]))
+    and count <= 10_000
+  require every name: Name {
+    if before.items_of(order[at]).has(:group(name)) { before.counts.row(name) is not none }
+  }
+
+  claim after.is_counted_up_to(order, at + 1)
+
+  prove every name: Name {
+    if not order[at + 1..].has(name) { after.is_counted(name) }
+  } by {
+    prove not before.items_of(name).has(:group(order[at]))
+    prove name == order[at] or before.is_counted(name)
+    same_count(before, after, before.items_of(name))
+  }
+}
