@@ -1,11 +1,12 @@
 // The saved groups, which are named lists of ranges and other groups.
 part proofs/groups
 
+import u128 { U128 }
 import server/store
 import ./items { Definition, Item, Items, max_ranges }
 import ./names { Name }
-import ./policies { max_prefixes, Policy }
-import ./ranges { Range }
+import ./policies { is_listed, max_prefixes, Policy }
+import ./ranges { Family, Range }
 import ./refusal { OverLimit, Refusal }
 
 const max_groups = 100_000
@@ -103,11 +104,58 @@ pub proof fn no_group_contains_itself(groups: Groups, name: Name, depth: Int) {
   outer_counts_more(groups, name, name, depth)
 }
 
-// No group outside the set names one inside it.
-pub spec fn Groups.is_closed(self, set: Set<Name>) -> Bool {
+// Whether the item is the range, or has it within `depth` levels of groups.
+spec fn Groups.has_within(self, item: Item, range: Range, depth: Int) -> Bool {
+  decreases depth
+
+  match item {
+    :range(own) => own == range
+    :group(name) => depth > 0
+      and any inner in @items_of(name) { @has_within(inner, range, depth - 1) }
+  }
+}
+
+spec data Depth { levels: Int }
+
+// Whether the range appears when the item is written out in full.
+spec fn Groups.stands_for(self, item: Item, range: Range) -> Bool {
+  opaque
+  any depth: Depth { @has_within(item, range, depth.levels) }
+}
+
+spec fn Groups.includes(self, items: [Item], range: Range) -> Bool {
+  any item in items { @stands_for(item, range) }
+}
+
+spec fn Groups.lists(self, items: [Item], family: Family, address: U128) -> Bool {
+  any range: Range {
+    @includes(items, range)
+      and range.family == family
+      and range.span.first <= address <= range.span.last
+  }
+}
+
+// Whether the definition's groups exist, it counts no more than README.md allows, and the policy
+// reaches just the addresses that it gives with every group written out in full.
+pub spec fn Groups.gives(self, definition: Definition, policy: Policy) -> Bool {
+  opaque
+  (allowed, excluded) = (definition.allowed.list, definition.excluded.list)
+  @has_all(allowed)
+    and @has_all(excluded)
+    and @count_of(allowed) + @count_of(excluded) <= 10_000
+    and every family: Family {
+      every address: U128 {
+        policy.reaches(family, address)
+          == (@lists(allowed, family, address) and not @lists(excluded, family, address))
+      }
+    }
+}
+
+// No group outside the list names one inside it.
+pub spec fn Groups.is_closed(self, names: [Name]) -> Bool {
   every outer: Name {
     every inner: Name {
-      if set.has(inner) and @items_of(outer).has(:group(inner)) { set.has(outer) }
+      if names.has(inner) and @items_of(outer).has(:group(inner)) { names.has(outer) }
     }
   }
 }
@@ -154,8 +202,17 @@ fn Groups.count(self, items: [Item]) -> Size {
 // Returns the items' ranges, with every group written out in full, in no particular order. Groups
 // may be nested 10,000 deep, so this doesn't recurse.
 fn Groups.write_out(self, items: [Item]) -> List<Range> {
+  claim if succeeds {
+    every range: Range { result.has(range) == @includes(items, range) }
+  }
+
   var ranges = List<Range>(), pending = copy items
   while pending.pop() is some(item) {
+    invariant every wanted: Range {
+      (ranges.has(wanted) or @includes(pending, wanted)) == @includes(items, wanted)
+    }
+
+    proof unfold_item(self, item)
     match item {
       :range(range) => ranges.push(range)
       :group(name) => pending.extend(@items(name).list)
@@ -167,16 +224,27 @@ fn Groups.write_out(self, items: [Item]) -> List<Range> {
 
 // Returns what a policy comes to, as the groups are now.
 pub fn Groups.resolve(self, definition: Definition) -> Policy {
+  claim if succeeds and @is_valid() { @gives(definition, result) }
+  claim if succeeds { result.prefix_count() <= 100_000 }
+
   (allowed, excluded) = (definition.allowed.list[..], definition.excluded.list[..])
   if @count(allowed) + @count(excluded) > max_ranges { fail Refusal.too_many_ranges }
-  policy = Policy.reduced(@write_out(allowed), @write_out(excluded))
+  (allowed_ranges, excluded_ranges) = (@write_out(allowed), @write_out(excluded))
+  proof lists_as_written_out(self, allowed, allowed_ranges)
+  proof lists_as_written_out(self, excluded, excluded_ranges)
+  policy = Policy.reduced(allowed_ranges, excluded_ranges)
   if policy.prefix_count() > max_prefixes { fail Refusal.too_many_prefixes }
   policy
 }
 
 // Returns the group, and all that contain it, directly or through others.
 fn Groups.dependents(self, name: Name) -> Set<Name> {
-  claim result.has(name) and @is_closed(result)
+  claim result.has(name)
+  claim every outer: Name {
+    every inner: Name {
+      if result.has(inner) and @items_of(outer).has(:group(inner)) { result.has(outer) }
+    }
+  }
 
   var found = Set.of([name]), pending: List<Name> = [name]
   while pending.pop() is some(inner) {
@@ -210,6 +278,15 @@ fn Groups.dependents(self, name: Name) -> Set<Name> {
   found
 }
 
+// Since `before`, no group outside the list has changed, or names one inside it.
+pub spec fn Groups.affects_only(self, before: Groups, names: [Name]) -> Bool {
+  before.is_closed(names) and every name: Name {
+    names.has(name)
+      or (identical(@members.row(name), before.members.row(name))
+        and @saved_count(name) == before.saved_count(name))
+  }
+}
+
 // Every other group has the same items in both.
 pub spec fn Groups.differs_only_in(self, before: Groups, name: Name) -> Bool {
   every other: Name {
@@ -219,18 +296,13 @@ pub spec fn Groups.differs_only_in(self, before: Groups, name: Name) -> Bool {
 
 // Creates or replaces a group, and returns its dependents. It may fail partway, and the store then
 // discards its edits.
-pub fn Groups.set(edit self, name: Name, take items: Frozen<Items>) -> Set<Name> {
+pub fn Groups.set(edit self, name: Name, take items: Frozen<Items>) -> List<Name> {
   claim if succeeds { @has(name) and @items_of(name) == old items.list }
   claim @differs_only_in(old self, name)
   claim if succeeds and (old self).is_valid() { @is_valid() }
 
   // Only the groups that it returns are affected.
-  claim if succeeds { result.has(name) and (old self).is_closed(result) }
-  claim if succeeds {
-    every other: Name {
-      result.has(other) or @saved_count(other) == (old self).saved_count(other)
-    }
-  }
+  claim if succeeds { @affects_only(old self, result) }
 
   dependents = @dependents(name)
   if items.list.any(item => item is :group(inner) and dependents.has(inner)) {
@@ -239,16 +311,16 @@ pub fn Groups.set(edit self, name: Name, take items: Frozen<Items>) -> Set<Name>
 
   // A group counts more than any that it names, so this puts it after them.
   inner_first = dependents.keys().sorted_by(group => @counts.get(group) else 0)
+  prove every group: Name { inner_first.has(group) == dependents.has(group) }
+  prove @is_closed(inner_first)
   @members.put(name, items)
   spec edited = self
-  proof if (old self).is_valid() {
-    ready_to_recount(old self, self, name, dependents, inner_first)
-  }
+  proof if (old self).is_valid() { ready_to_recount(old self, self, name, inner_first) }
 
   for at, group in inner_first {
     invariant identical(@members, edited.members)
     invariant every other: Name {
-      dependents.has(other) or @counts.row(other) == (old @counts).row(other)
+      inner_first.has(other) or @counts.row(other) == (old @counts).row(other)
     }
 
     invariant if (old self).is_valid() { @is_counted_up_to(inner_first, at) }
@@ -264,7 +336,7 @@ pub fn Groups.set(edit self, name: Name, take items: Frozen<Items>) -> Set<Name>
   }
 
   if @members.size() > max_groups { fail Refusal.full }
-  dependents
+  inner_first
 }
 
 pub fn Groups.remove(edit self, name: Name) {
@@ -273,9 +345,7 @@ pub fn Groups.remove(edit self, name: Name) {
       and every user: Name { not (old self).items_of(user).has(:group(name)) })
   claim if succeeds { not @has(name) } else { identical(self, old self) }
   claim @differs_only_in(old self, name)
-  claim every other: Name {
-    other == name or @saved_count(other) == (old self).saved_count(other)
-  }
+  claim if succeeds { @affects_only(old self, [name]) }
 
   claim if (old self).is_valid() { @is_valid() }
 

@@ -35,6 +35,10 @@ pub Items is StandIn {
 // A policy as its operator wrote it.
 pub data Definition { allowed: Items, excluded: Items }
 
+pub spec fn Definition.names(self, group: Name) -> Bool {
+  @allowed.list.has(:group(group)) or @excluded.list.has(:group(group))
+}
+
 // Whether the items are just these ranges, in order.
 pub spec fn are_ranges(items: [Item], ranges: [Range]) -> Bool {
   opaque

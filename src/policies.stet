@@ -50,10 +50,23 @@ pub fn Policy.new(take allowed: List<Range>, take excluded: List<Range>) -> Poli
 // Returns a policy that reaches the same addresses as `Policy(allowed, excluded)`, but keeps only
 // the ranges that are left. So a large group isn't copied into every policy that names it.
 pub fn Policy.reduced(allowed: [Range], excluded: [Range]) -> Policy {
+  claim every family: Family {
+    every address: U128 {
+      result.reaches(family, address)
+        == (is_listed(allowed, family, address) and not is_listed(excluded, family, address))
+    }
+  }
+
   Policy(ranges_left(allowed, excluded, :ipv4) + ranges_left(allowed, excluded, :ipv6), [])
 }
 
 fn ranges_left(allowed: [Range], excluded: [Range], family: Family) -> List<Range> {
+  claim every range in result { range.family == family }
+  claim every address: U128 {
+    is_listed(result, family, address)
+      == (is_listed(allowed, family, address) and not is_listed(excluded, family, address))
+  }
+
   left = spans.difference(spans_of(allowed, family), spans_of(excluded, family))
   left.map(span => Range { family, span })
 }

@@ -60,7 +60,7 @@ pub State is saved_state.Stored {
       proved require if before.is_valid() { after.is_valid() }
 
       // This is only proved, and doesn't run.
-      proved require if before.groups.is_valid() { after.groups.is_valid() }
+      proved require if before.follows_groups() { after.follows_groups() }
     }
   }
 }
@@ -72,7 +72,43 @@ spec fn State.is_valid(self) -> Bool {
   }
 }
 
-pub proof fn new_state_is_valid() { claim State {}.is_valid() and State {}.groups.is_valid() }
+// The groups are sound, and every policy that names any is up to date with them.
+spec fn State.follows_groups(self) -> Bool {
+  @groups.is_valid() and every name: Name { @is_up_to_date(name) }
+}
+
+spec fn State.is_up_to_date(self, name: Name) -> Bool {
+  definition = @definitions.row(name) else return true
+  @policies.row(name) is some(policy) and @groups.gives(definition, policy)
+}
+
+// The policies that name none of the affected groups are still up to date.
+proof fn others_stay_up_to_date(before: State, after: State, affected: [Name]) {
+  require before.follows_groups() and after.groups.affects_only(before.groups, affected)
+  require identical(after, State { ..before, groups: after.groups })
+  claim every name: Name {
+    after.is_up_to_date(name)
+      or any group: Name { affected.has(group) and after.names_group(name, group) }
+  }
+
+  prove every name: Name {
+    if every group: Name { not (affected.has(group) and after.names_group(name, group)) } {
+      after.is_up_to_date(name)
+    }
+  } by {
+    prove before.is_up_to_date(name)
+    if before.definitions.row(name) is some(definition)
+        and before.policies.row(name) is some(policy) {
+      groups.still_gives(before.groups, after.groups, affected, definition, policy)
+    }
+  }
+}
+
+spec fn State.names_group(self, policy: Name, group: Name) -> Bool {
+  @definitions.row(policy) is some(definition) and definition.names(group)
+}
+
+pub proof fn new_state_is_valid() { claim State {}.is_valid() and State {}.follows_groups() }
 
 // The policy that a peer has.
 spec fn State.policy_of(self, peer: Name) -> Frozen<Policy>? {
@@ -207,11 +243,36 @@ pub data NoRoom {}
 // Creates or replaces a group, and brings every policy that depends on it up to date, within `room`
 // bytes of memory. It may fail partway, and the store then discards its edits.
 pub fn State.set_group(edit self, name: Name, take items: Frozen<Items>, room: Int) -> Touched {
-  claim if succeeds and (old self).groups.is_valid() { @groups.is_valid() }
+  claim if succeeds {
+    @groups.has(name) and @groups.items_of(name) == old items.list
+  }
+
+  claim if succeeds and (old self).follows_groups() { @follows_groups() }
+
+  // Nothing else changes, but for what the policies that name groups come to.
+  claim @groups.differs_only_in(old @groups, name)
+  claim identical(@peers, old @peers) and identical(@definitions, old @definitions)
+  claim every other: Name {
+    @definitions.has(other) or identical(@policies.row(other), (old @policies).row(other))
+  }
+
+  claim every other: Name { @policies.has(other) == (old @policies).has(other) }
 
   dependents = @groups.set(name, items)
   var touched = Touched {}, needed = 0
-  for stale in @policies_naming(dependents.keys()) {
+  stale_policies = @policies_naming(dependents)
+  spec edited = self
+  proof if (old self).follows_groups() { others_stay_up_to_date(old self, self, dependents) }
+  for at, stale in stale_policies {
+    invariant identical(self, State { ..edited, policies: @policies })
+    invariant every other: Name {
+      @definitions.has(other) or identical(@policies.row(other), (old @policies).row(other))
+    }
+
+    invariant if (old self).follows_groups() {
+      every other: Name { stale_policies[at..].has(other) or @is_up_to_date(other) }
+    }
+
     invariant every other: Name { @policies.has(other) == (old @policies).has(other) }
 
     definition = @definitions.get(stale) else panic("the index has it")
@@ -219,7 +280,9 @@ pub fn State.set_group(edit self, name: Name, take items: Frozen<Items>, room: I
       fail OverLimit { refusal, culprit: stale }
     }
 
-    if policy.has_same_prefixes(@policy(stale)) { continue }
+    previous = @policy(stale)
+    proof groups.gives_equivalent(@groups, definition, policy, previous)
+    if policy.has_same_prefixes(previous) { continue }
     needed += memory_to_save(policy)
     if needed > room { fail NoRoom {} }
     @policies.put(stale, Frozen.of(policy))
@@ -238,8 +301,16 @@ fn memory_to_save(policy: Policy) -> Int {
 
 // Returns the policies that name any of the groups directly, each once and in order.
 pub fn State.policies_naming(self, names: [Name]) -> List<Name> {
+  claim every policy: Name {
+    result.has(policy) == any name in names { @names_group(policy, name) }
+  }
+
   var found = Set<Name>()
-  for name in names {
+  for at, name in names {
+    invariant every policy: Name {
+      found.has(policy) == any seen in names[..at] { @names_group(policy, seen) }
+    }
+
     found.extend(@definitions.all_with_key(it => it.group, name).keys())
   }
 
@@ -247,8 +318,20 @@ pub fn State.policies_naming(self, names: [Name]) -> List<Name> {
 }
 
 pub fn State.remove_group(edit self, name: Name) {
+  claim succeeds
+    == ((old @groups).has(name) and every user: Name {
+      not (old @groups).items_of(user).has(:group(name)) and not (old self).names_group(user, name)
+    })
+
+  claim if succeeds { not @groups.has(name) } else { identical(self, old self) }
+  claim @groups.differs_only_in(old @groups, name)
+  claim identical(self, State { ..old self, groups: @groups })
+  claim if (old self).follows_groups() { @follows_groups() }
+
   if @definitions.count_by(it => it.group, name) > 0 { fail Refusal.in_use }
+  prove every policy: Name { not @names_group(policy, name) }
   @groups.remove(name)
+  proof if (old self).follows_groups() { others_stay_up_to_date(old self, self, [name]) }
 }
 
 // ## Peers
