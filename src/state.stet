@@ -228,6 +228,10 @@ pub fn State.remove_policy(edit self, name: Name) {
 }
 
 fn State.peers_with(self, policy: Name) -> List<Name> {
+  claim every peer: Name {
+    result.count_of(peer) == Int(@peers.row(peer)?.policy == policy)
+  }
+
   @peers.all_with_key(it => it.policy, policy).keys()
 }
 
@@ -237,6 +241,19 @@ fn State.is_in_use(self, policy: Name) -> Bool { @peers.count_by(it => it.policy
 
 // The policies and peers whose prefixes a group edit changed.
 pub data Touched { policies: List<Name> = [], peers: List<Name> = [] }
+
+spec fn Touched.is_difference(self, before: State, after: State) -> Bool {
+  (every policy: Name {
+    @policies.count_of(policy) == Int(
+      after.policies.row(policy) is some(now)
+        and before.policies.row(policy) is some(was)
+        and not now.reaches_same(was)
+    )
+  })
+    and every peer: Name {
+      @peers.count_of(peer) == Int(not after.reaches_same(before, peer))
+    }
+}
 
 pub data NoRoom {}
 
@@ -248,6 +265,9 @@ pub fn State.set_group(edit self, name: Name, take items: Frozen<Items>, room: I
   }
 
   claim if succeeds and (old self).follows_groups() { @follows_groups() }
+
+  // It reports each policy and each peer whose addresses changed, once, and no other.
+  claim if succeeds { result.is_difference(old self, self) }
 
   // Nothing else changes, but for what the policies that name groups come to.
   claim @groups.differs_only_in(old @groups, name)
@@ -269,6 +289,11 @@ pub fn State.set_group(edit self, name: Name, take items: Frozen<Items>, room: I
       @definitions.has(other) or identical(@policies.row(other), (old @policies).row(other))
     }
 
+    invariant every i in at..stale_policies.size {
+      identical(@policies.row(stale_policies[i]), (old @policies).row(stale_policies[i]))
+    }
+
+    invariant touched.is_difference(old self, self)
     invariant if (old self).follows_groups() {
       every other: Name { stale_policies[at..].has(other) or @is_up_to_date(other) }
     }
@@ -304,6 +329,8 @@ pub fn State.policies_naming(self, names: [Name]) -> List<Name> {
   claim every policy: Name {
     result.has(policy) == any name in names { @names_group(policy, name) }
   }
+
+  claim result.all_distinct(policy => policy)
 
   var found = Set<Name>()
   for at, name in names {
