@@ -19,11 +19,7 @@ fn Uses.add_all(edit self, items: [Item]) {
     @group.has(name) == ((old @group).has(name) or items.has(:group(name)))
   }
 
-  for at, item in items {
-    invariant every name: Name {
-      @group.has(name) == ((old @group).has(name) or items[..at].has(:group(name)))
-    }
-
+  for item in items {
     if item is :group(name) { @group.add(name) }
   }
 }
@@ -188,9 +184,6 @@ fn Groups.count(self, items: [Item]) -> Size {
   var total: Size = 0
   for at, item in items {
     invariant total == @count_of(items[..at])
-    invariant every name: Name {
-      if items[..at].has(:group(name)) { @counts.row(name) is not none }
-    }
 
     total += 1
     if item is :group(name) { total += @counts.get(name) else fail Refusal.no_such_group }
@@ -248,7 +241,6 @@ fn Groups.dependents(self, name: Name) -> Set<Name> {
 
   var found = Set.of([name]), pending: List<Name> = [name]
   while pending.pop() is some(inner) {
-    invariant found.has(name)
     invariant every done: Name {
       every outer: Name {
         if found.has(done) and not pending.has(done) and @items_of(outer).has(:group(done)) {
@@ -312,17 +304,10 @@ pub fn Groups.set(edit self, name: Name, take items: Frozen<Items>) -> List<Name
   // A group counts more than any that it names, so this puts it after them.
   inner_first = dependents.keys().sorted_by(group => @counts.get(group) else 0)
   prove every group: Name { inner_first.has(group) == dependents.has(group) }
-  prove @is_closed(inner_first)
   @members.put(name, items)
-  spec edited = self
   proof if (old self).is_valid() { ready_to_recount(old self, self, name, inner_first) }
 
   for at, group in inner_first {
-    invariant identical(@members, edited.members)
-    invariant every other: Name {
-      inner_first.has(other) or @counts.row(other) == (old @counts).row(other)
-    }
-
     invariant if (old self).is_valid() { @is_counted_up_to(inner_first, at) }
 
     spec before = self

@@ -50,9 +50,7 @@ pub fn plain_ranges(items: [Item]) -> List<Range>? {
   claim if result is some(ranges) { are_ranges(items, ranges) }
 
   var ranges = List<Range>()
-  for at, item in items {
-    invariant are_ranges(items[..at], ranges)
-
+  for item in items {
     :range(range) = item else return none
     ranges.push(range)
   }

@@ -96,7 +96,6 @@ proof fn others_stay_up_to_date(before: State, after: State, affected: [Name]) {
       after.is_up_to_date(name)
     }
   } by {
-    prove before.is_up_to_date(name)
     if before.definitions.row(name) is some(definition)
         and before.policies.row(name) is some(policy) {
       groups.still_gives(before.groups, after.groups, affected, definition, policy)

@@ -10,24 +10,6 @@ pub proof fn same_count(a: Groups, b: Groups, items: [Item]) {
   } {
     a.count_of(items) == b.count_of(items)
   }
-
-  if every item in items { a.weight(item) == b.weight(item) } {
-    sum_same(items, item => a.weight(item), item => b.weight(item))
-  }
-}
-
-proof fn user_counts_more(groups: Groups, user: Name, name: Name) {
-  require groups.is_valid()
-  claim if groups.items_of(user).has(:group(name)) {
-    groups.saved_count(user) > groups.saved_count(name)
-  }
-
-  prove groups.is_counted(user)
-
-  if groups.items_of(user).find(:group(name)) is some(at) {
-    sum_without(groups.items_of(user), at, item => groups.weight(item))
-    prove groups.count_of(groups.items_of(user).without(at)) >= 0
-  }
 }
 
 proof fn outer_counts_more(groups: Groups, outer: Name, inner: Name, depth: Int) {
@@ -44,7 +26,6 @@ proof fn outer_counts_more(groups: Groups, outer: Name, inner: Name, depth: Int)
       groups.saved_count(outer) > groups.saved_count(inner)
     }
   } by {
-    user_counts_more(groups, outer, name)
     if depth > 0 { outer_counts_more(groups, name, inner, depth - 1) }
   }
 }
@@ -82,30 +63,6 @@ proof fn ready_to_recount(before: Groups, after: Groups, name: Name, order: [Nam
   }
 
   claim after.is_counted_up_to(order, 0)
-
-  prove every j in 0..order.size {
-    every user: Name {
-      if after.items_of(user).has(:group(order[j])) { order[j + 1..].has(user) }
-    }
-  } by {
-    prove user != name
-    prove before.items_of(user).has(:group(order[j]))
-    user_counts_more(before, user, order[j])
-    prove order.has(user)
-  }
-
-  prove every other: Name {
-    if other != name { after.is_counted(other) }
-  } by {
-    prove before.is_counted(other)
-    same_count(before, after, before.items_of(other))
-  }
-
-  prove every other: Name {
-    if after.counts.row(other) is not none { after.has(other) }
-  } by {
-    prove before.is_counted(other)
-  }
 }
 
 proof fn recount_step(before: Groups, after: Groups, order: [Name], at: Int) {
@@ -123,14 +80,6 @@ proof fn recount_step(before: Groups, after: Groups, order: [Name], at: Int) {
   }
 
   claim after.is_counted_up_to(order, at + 1)
-
-  prove every name: Name {
-    if not order[at + 1..].has(name) { after.is_counted(name) }
-  } by {
-    prove not before.items_of(name).has(:group(order[at]))
-    prove name == order[at] or before.is_counted(name)
-    same_count(before, after, before.items_of(name))
-  }
 }
 
 // ## Writing groups out
@@ -224,7 +173,6 @@ proof fn same_meaning(before: Groups, after: Groups, affected: [Name], items: [I
     }
   }
 
-  same_count(before, after, items)
   prove every item in items {
     every range: Range {
       after.stands_for(item, range) == before.stands_for(item, range)
@@ -235,10 +183,6 @@ proof fn same_meaning(before: Groups, after: Groups, affected: [Name], items: [I
     } by {
       same_within(before, after, affected, item, range, depth.levels)
     }
-  }
-
-  prove every range: Range {
-    after.includes(items, range) == before.includes(items, range)
   }
 }
 
