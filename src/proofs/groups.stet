@@ -4,7 +4,7 @@ part of groups
 // ## Counts
 
 // A count depends only on the counts of the groups that are named.
-pub proof fn same_count(a: Groups, b: Groups, items: [Item]) {
+proof fn same_count(a: Groups, b: Groups, items: [Item]) {
   claim if every name: Name {
     if items.has(:group(name)) { a.saved_count(name) == b.saved_count(name) }
   } {
