@@ -23,15 +23,14 @@ None.
 - Operators and peers sign in with tokens, which travel unencrypted.
 - `::ffff:10.0.0.1` is an IPv6 address. The two families are kept apart, so excluding it doesn't exclude `10.0.0.1`.
 - The daemon never waits for its log. If standard error is a pipe or a socket whose reader falls 1 MB behind, lines are dropped, even those of later changes, and one line says how many. A crash can also come between a save and its line.
-- An edit that can't be saved is refused, even if it takes access away. When memory is full, that's any edit that needs more, though removing a peer or a policy works. When the disk takes no writes, it's every edit.
+- An edit that can't be saved is refused, even if it takes access away. When memory is full, that's any edit that needs more, though removing a peer, a policy or a group works. When the disk takes no writes, it's every edit.
 - A prefix with bits set after its length, such as `10.0.0.1/8`, is refused and not rounded down. So is a range that runs backward or mixes the families.
 - A policy may allow nothing. Its peers get an empty set.
 - `set-policy` replaces the whole policy, so of two operators who edit one at once, the later one wins.
 - `get-policy` and `get-group` give the items in the order that they were set, with each range as an address or a prefix if it is one.
 - If `set-group` has several faults, a malformed word is reported first, then `loop`, `no-such-group`, a limit on ranges or prefixes, and `full`.
 - If `set-group` would take several things over a limit, the reply names a group before a policy, and the edited group before any other.
-- While a group edit is worked out and saved, other edits wait their turn. Peers and queries are served meanwhile, from the state before it.
-- A group edit needs room for the old and the new prefixes of the policies that it changes, and for saving the new ones, all at once.
+- While a group edit is worked out and saved, peers and queries are served from the state before it. A shutdown that can't wait for it refuses it with `not-saved`.
 - An update lists IPv4 before IPv6, and within a family its removals before its additions, each in address order.
 - A peer may have 16 connections at once, and each is kept up to date by itself. One more resets its oldest.
 - A peer's token can't be changed. Remove the peer and add it again, which also ends the old token's connections.

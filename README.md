@@ -1,6 +1,6 @@
 # Tunnel Prefix Pusher
 
-A daemon that pushes each tunnel peer the smallest set of prefixes that covers its allowed address ranges, minus its excluded ones, in IPv4 and IPv6. When an operator changes a policy, the peers that have it are sent only the prefixes to add and remove. Policies and peers are saved on disk.
+A daemon that pushes each tunnel peer the smallest set of prefixes that covers its allowed address ranges, minus its excluded ones, in IPv4 and IPv6. When an operator changes a policy, the peers that have it are sent only the prefixes to add and remove. Policies can share named groups of ranges. Policies, groups and peers are saved on disk.
 
 ## Running it
 
@@ -8,7 +8,7 @@ A daemon that pushes each tunnel peer the smallest set of prefixes that covers i
     export TOKEN=$(head -c 16 /dev/urandom | od -An -tx1 | tr -d ' \n')
     OPERATOR_TOKENS=ann:$TOKEN tmp/main --operators 127.0.0.1:7001 --peers 127.0.0.1:7000 --data data
 
-`OPERATOR_TOKENS` has a `NAME:TOKEN` pair for each operator, with commas between them. Both ports speak lines of text over TCP, with no encryption, so keep them on a private network. The log goes to standard error, and has each change, who made it, and the peers that it touched. Send it to a file, since a slow pipe can lose lines.
+`OPERATOR_TOKENS` has a `NAME:TOKEN` pair for each operator, with commas between them. Both ports speak lines of text over TCP, with no encryption, so keep them on a private network. The log goes to standard error, and has each change, who made it, and the policies and peers that it touched. Send it to a file, since a slow pipe can lose lines.
 
 Each connected peer needs about three of the open files that `ulimit -Hn` allows, and any more peers get `error full`. A prefix takes 24 bytes of memory, however many peers have its policy. Once three quarters of the machine's memory is in use, or of `STET_MEMORY` if that's set, edits that need more get `error not-saved`.
 
@@ -41,18 +41,51 @@ After `login TOKEN`, each command gets one line: `ok` and any result, or `error`
 
 | Command | Result |
 |-|-|
-| `set-policy NAME allow RANGE… [exclude RANGE…]` | Creates or replaces a policy. Gives the number of peers whose prefixes changed, connected or not |
-| `get-policy NAME` | Its ranges |
+| `set-policy NAME allow ITEM… [exclude ITEM…]` | Creates or replaces a policy. Gives the number of peers whose prefixes changed, connected or not |
+| `get-policy NAME` | Its items, with each `@NAME` where it was written |
 | `get-prefixes NAME` | Its prefixes |
 | `remove-policy NAME` | Refused while a peer has it |
 | `add-peer NAME POLICY` | The peer's token, which is shown only this once |
 | `move-peer NAME POLICY` | 1 if the peer's prefixes changed, and otherwise 0 |
 | `remove-peer NAME` | If the peer is connected, its routes are withdrawn and it's disconnected |
-| `list-policies`, `list-peers` | The names, with each peer as `NAME=POLICY` |
+| `set-group NAME ITEM…` | Creates or replaces a group. Gives the number of peers whose prefixes changed, connected or not |
+| `get-group NAME` | Its items |
+| `get-uses NAME` | What names the group directly: groups, as `@NAME`, and then policies |
+| `remove-group NAME` | Refused while a policy or a group names it |
+| `list-policies`, `list-groups`, `list-peers` | The names, with each peer as `NAME=POLICY` |
 
-A range is an address, a prefix such as `10.0.0.0/8`, or two addresses such as `10.0.0.5-10.0.1.9`, with both ends included. Ranges may overlap, and an exclusion always wins. A name is 1 to 64 of `a-z`, `0-9`, `-`, `_` and `.`.
+An item is a range, or `@NAME` for a group. A range is an address, a prefix such as `10.0.0.0/8`, or two addresses such as `10.0.0.5-10.0.1.9`, with both ends included. Ranges may overlap, and an exclusion always wins. A name is 1 to 64 of `a-z`, `0-9`, `-`, `_` and `.`.
 
-A policy may have 10,000 ranges, and come to 100,000 prefixes. There may be 100,000 policies and as many peers.
+A policy or a group may have 10,000 ranges, where `@NAME` counts one plus that group's own count, each time that it's written. A policy may come to 100,000 prefixes. There may be 100,000 policies, and as many groups and peers.
+
+## Groups
+
+A group names a list of items once, and `@NAME` stands for whatever it holds at the time. Here one command shuts a subnet off for everyone.
+
+    operator > set-group lab 10.0.0.0/24 fd00::/64
+    operator < ok 0
+    operator > set-group blocked
+    operator < ok 0
+    operator > set-policy staff allow @lab 10.0.1.0/24 exclude @blocked
+    operator < ok 0
+    operator > set-policy guest allow 10.0.1.0/24 exclude @blocked
+    operator < ok 0
+    operator > add-peer ada staff
+    operator < ok PEER_TOKEN
+    operator > set-group blocked 10.0.1.0/24
+    operator < ok 1
+    operator > get-prefixes staff
+    operator < ok 10.0.0.0/24 fd00::/64
+    operator > get-prefixes guest
+    operator < ok
+    operator > get-uses blocked
+    operator < ok guest staff
+
+- A group may be empty, mix the families, name other groups, and share its name with a policy. Naming one that doesn't exist gets `error no-such-group`, and one that would contain itself gets `error loop`.
+- An edit reaches every policy that depends on the group, or none, even across a crash. Each affected peer gets one update, straight from its old set to its new one.
+- If an edit would take a group or a policy over a limit, the reply names one of them, as in `error too-many-ranges @lab` or `error too-many-prefixes staff`.
+- An edit whose results don't fit in memory gets `error not-saved`. Until it's saved, it needs room beside the old results for 24 bytes a prefix, and 160 for each run of consecutive addresses, in every policy that it changes.
+- An edit takes about a second for every 10 million ranges that its policies count, or three if their groups are nested thousands deep. Other edits wait for it, but peers and queries don't.
 
 ## Peers
 
@@ -76,21 +109,24 @@ A peer sends `login NAME TOKEN`, and from then on only acknowledges updates.
 **Reading and writing addresses.** What a text means is taken from Stet's `addr` library, and is tested against Python's `ipaddress`.
 
 - A range is accepted exactly when it's well formed, and is read as just the addresses that it names.
-- Each word of an accepted `set-policy` becomes its own range, on its own side of `exclude`. That a well-formed command is accepted, and how the other commands are read, is only tested.
+- Each word of an accepted `set-policy` becomes its own range or group, on its own side of `exclude`. That a well-formed command is accepted, and how the other commands are read, is only tested.
 - A prefix is written with its own address and length, and a range is written as a text that means the same addresses.
 
-**The saved policies and peers.** These proofs take the store's word for how its tables work.
+**The saved policies, groups and peers.** These proofs take the store's word for how its tables work, and that it discards a change that fails.
 
 - A peer's name and token hash give its own policy, and no other hash gives any. Making and hashing tokens is only tested.
-- Setting a policy or moving a peer reports just the peers whose addresses changed. Putting that in the reply and the log is only tested.
-- An edit changes just the policy or peer that it names. Unless saving it fails, it's refused only for a missing or taken name, a policy in use or a full table. The limits on a policy's size are checked earlier.
+- Setting a policy or a group, or moving a peer, reports just the peers whose addresses changed, each once. Setting a group reports the policies too. Putting that in the reply and the log is only tested.
+- An edit changes just the policy, group or peer that it names, and a group edit also what the policies that name groups come to.
+- Unless saving it fails, an edit is refused only for a missing or taken name, a policy or group in use, or a full table. The limits on a policy's size are checked earlier. For `set-group`, and for a policy that names groups, when it's refused is only tested.
+- After any command, a policy that names groups reaches just the addresses that it would with every group written out in full, as the groups then are. So no saved state is partway through a group edit.
+- After any command, every group that's named exists, and no group contains itself. No group, and no policy that names one, counts more than 10,000 ranges.
 - Every peer's policy exists, after any command. That's also checked at run time, on every change.
-- A policy that's encoded and decoded has the same ranges, in order, and the same prefixes. The proof uses Stet's binary format, but not the store's own reader and writer, so the trip through the disk is only tested.
+- A policy that's encoded and decoded has the same ranges, in order, and the same prefixes. The proof uses Stet's binary format, but not the store's own reader and writer, so the trip through the disk is only tested. So is all of that for groups, and for where a policy names them.
 
 **An operator's connection.** Stet's server library is trusted to check the token, and to sync a change before it says so.
 
-- No command runs until an operator's token has been accepted, and nothing but a command edits a policy or a peer.
-- A command that edits is only done once it has made its edit and the store has confirmed that. The edit has the command's own names and ranges.
+- No command runs until an operator's token has been accepted, and nothing but a command edits a policy, a group or a peer.
+- A command that edits is only done once it has made its edit and the store has confirmed that. The edit has the command's own names and items.
 - No reply is held back while a later command runs.
 
 **A peer's connection,** up to the bytes that are handed to the socket library:
@@ -107,6 +143,7 @@ A peer sends `login NAME TOKEN`, and from then on only acknowledges updates.
 - Delivery: that every change does arrive, and that a peer catches up after it drops an update, is slow, or reconnects in the middle of one. Replies and pushes are compared with a plain model of the whole server.
 - That a peer or a stranger is sent the same whether or not another peer and its policy exist. How long a reply takes isn't compared.
 - The replies to operators, the log, the timeouts, and the limits on lines, ranges and prefixes.
-- That a confirmed change survives a crash, a power failure or a full disk.
+- That a confirmed change survives a crash, a power failure or a full disk, and that a group edit is then whole or absent.
+- That two operators who edit groups and policies at once get what they would if one had gone first.
 - That a peer which leaks connections or stops reading doesn't shut out the others.
-- The built daemon at its limits: the largest policy, 100,000 policies and peers, and a restart with its memory full.
+- The built daemon at its limits: the largest policy, 100,000 policies, groups and peers, the deepest nesting, a group edit that doesn't fit in memory, and a restart with its memory full.
