@@ -17,6 +17,8 @@ None.
 11. My routes are exactly those that my policy would give with every group written out in full, as the groups are now.
 12. A group edit happens everywhere or nowhere, and I'm never sent a set from partway through it.
 13. Every group that's named exists, and no group contains itself.
+14. When I'm renamed, I keep my token and my policy.
+15. A rename happens whole or not at all, even across a crash, so I always have exactly one of the two names.
 
 ## Other rules
 - Each peer has exactly one policy, and any number of peers may share it.
@@ -32,7 +34,9 @@ None.
 - If `set-group` would take several things over a limit, the reply names a group before a policy, and the edited group before any other.
 - While a group edit is worked out and saved, peers and queries are served from the state before it. A shutdown that can't wait for it refuses it with `not-saved`.
 - An update lists IPv4 before IPv6, and within a family its removals before its additions, each in address order.
-- A peer may have 16 connections at once, and each is kept up to date by itself. One more resets its oldest.
+- A peer may have 16 connections at once, whichever names it signed in with, and each is kept up to date by itself. One more resets its oldest.
+- A peer that's renamed while it's connected stays connected, is sent nothing, and goes on getting its own changes, whoever takes its old name. The log's lines about a connection keep the name that it signed in with.
+- If `rename-peer` has several faults, `bad-arguments` is reported first, then `bad-name`, `no-such-peer` and `exists`.
 - A peer's token can't be changed. Remove the peer and add it again, which also ends the old token's connections.
 - A client has 10 seconds to begin signing in. An operator who is silent for 10 minutes is disconnected, but a peer may be silent for good. No heartbeats are sent.
 - A connection is closed after a failed login, an unknown command, a line that's too long (1 MiB from an operator), or any line from a peer but the `ack` that's due.
