@@ -12,6 +12,7 @@ pub type Command =
   | list_policies
   | add_peer(name: Name, policy: Name)
   | move_peer(name: Name, policy: Name)
+  | rename_peer(name: Name, new_name: Name)
   | remove_peer(Name)
   | list_peers
   | set_group(name: Name, items: List<Item>)
@@ -30,6 +31,7 @@ pub fn Command.summary(self) -> Text {
     :list_policies => "list-policies"
     :add_peer(name, policy) => "add-peer {name} {policy}"
     :move_peer(name, policy) => "move-peer {name} {policy}"
+    :rename_peer(name, new_name) => "rename-peer {name} {new_name}"
     :remove_peer(name) => "remove-peer {name}"
     :list_peers => "list-peers"
     :set_group(name, _) => "set-group {name}"
@@ -65,6 +67,7 @@ pub fn parse(line: [u8]) -> Command {
     ["list-policies"] => :list_policies
     ["add-peer", name, policy] => :add_peer(parse_name(name), parse_name(policy))
     ["move-peer", name, policy] => :move_peer(parse_name(name), parse_name(policy))
+    ["rename-peer", name, new_name] => :rename_peer(parse_name(name), parse_name(new_name))
     ["remove-peer", name] => :remove_peer(parse_name(name))
     ["list-peers"] => :list_peers
     ["set-group", name, ..] => :set_group(parse_name(name), parse_items(words[2..]))
@@ -73,7 +76,7 @@ pub fn parse(line: [u8]) -> Command {
     ["remove-group", name] => :remove_group(parse_name(name))
     ["list-groups"] => :list_groups
     ["set-policy" | "get-policy" | "get-prefixes" | "remove-policy" | "list-policies", ..]
-      | ["add-peer" | "move-peer" | "remove-peer" | "list-peers", ..]
+      | ["add-peer" | "move-peer" | "rename-peer" | "remove-peer" | "list-peers", ..]
       | ["set-group" | "get-group" | "get-uses" | "remove-group" | "list-groups", ..] =>
         fail Refusal.bad_arguments
     else => fail Refusal.unknown_command

@@ -138,6 +138,7 @@ test "every edit that may have been saved has a log line with its operator and a
       "remove-policy office",
       "add-peer cy lab",
       "move-peer ada office",
+      "rename-peer ada zoe",
       "remove-peer ada",
       "set-group blocked",
       "remove-group spare",
@@ -906,6 +907,104 @@ test "two edits that each fit a policy's limit can't pass it together" {
     expect command("set-policy lab allow @a @b exclude{" @padding".repeat(13)}") == "ok 0"
     (first_reply, second_reply) = race("set-group a ::1", "set-group b ::1")
     expect [first_reply, second_reply].sorted() == ["error too-many-ranges lab", "ok 0"]
+  })
+}
+
+// ## Renaming a peer
+
+test "a renamed peer keeps its token and its policy, and its old name is free" {
+  with_server(() => {
+    expect command("set-policy staff allow 10.0.0.0/24 fd00::/64") == "ok 0"
+    expect command("set-policy guest allow 10.0.1.0/24") == "ok 0"
+    (first_token, second_token) = (add_peer("ada", "staff"), add_peer("bob", "guest"))
+    since = checkpoint()
+    expect command("rename-peer ada zoe") == "ok"
+    expect since.was_logged(`peer renamed peer="ada" to="zoe" operator="ann"`)
+    expect connect_peer("ada", first_token) == "error denied\n"
+    expect_replies([
+      ("list-peers", "ok bob=guest zoe=staff"),
+      ("rename-peer zoe", "error bad-arguments"),
+      ("rename-peer zoe a b", "error bad-arguments"),
+      ("rename-peer Zoe", "error bad-arguments"),
+      ("rename-peer zoe Zoe", "error bad-name"),
+      ("rename-peer nope @x", "error bad-name"),
+      ("rename-peer Zoe bob", "error bad-name"),
+      ("rename-peer ada eve", "error no-such-peer"),
+      ("rename-peer ada bob", "error no-such-peer"),
+      ("rename-peer ada ada", "error no-such-peer"),
+      ("rename-peer zoe bob", "error exists"),
+      ("rename-peer zoe zoe", "error exists"),
+      ("list-peers", "ok bob=guest zoe=staff"),
+      ("move-peer ada guest", "error no-such-peer"),
+      ("remove-peer ada", "error no-such-peer"),
+      ("remove-policy staff", "error in-use"),
+      ("set-policy staff allow 10.0.0.0/24 fd00::/64 exclude 10.0.0.0/25", "ok 1"),
+    ])
+    expect since.was_logged(`peers touched policy="staff" peers="zoe"`)
+
+    expect command("rename-peer bob ada") == "ok"
+    third_token = add_peer("bob", "staff")
+    expect command("list-peers") == "ok ada=guest bob=staff zoe=staff"
+
+    kill()
+    start([])
+    log_in("operator")
+    expect command("list-peers") == "ok ada=guest bob=staff zoe=staff"
+    staff_set = "set\nadd 10.0.0.128/25\nadd fd00::/64\nend 1\n"
+    expect connect_peer("zoe", first_token) == staff_set
+    expect connect_peer("bob", third_token) == staff_set
+    expect connect_peer("ada", second_token) == "set\nadd 10.0.1.0/24\nend 1\n"
+    expect connect_peer("ada", first_token) == "error denied\n"
+    expect connect_peer("bob", second_token) == "error denied\n"
+  })
+}
+
+test "whatever fails, a peer has exactly one of its two names, and the new one if that was confirmed" {
+  with_server(() => {
+    expect command("set-policy lab allow ::1") == "ok 0"
+    token = add_peer("ada", "lab")
+    reply = simulate(() => command("rename-peer ada zoe"))
+
+    log_in("operator")
+    listed = command("list-peers")
+    (name, other) = if listed == "ok zoe=lab" { ("zoe", "ada") } else { ("ada", "zoe") }
+    expect listed == "ok {name}=lab"
+    expect reply != if name == "zoe" { "error not-saved" } else { "ok" }
+    expect connect_peer(name, token) == "set\nadd ::1/128\nend 1\n"
+    expect connect_peer(other, token) == "error denied\n"
+  })
+}
+
+test "when two operators edit peers at once, a rename comes wholly before or after the other edit" {
+  with_server(() => {
+    for name in ["lab", "office"] { expect command("set-policy {name} allow") == "ok 0" }
+    _ = (add_peer("ada", "lab"), add_peer("bo", "office"))
+
+    // Each outcome is the two replies and then the peers, for one of the two orders.
+    (second, outcomes) = each(
+      (
+        "rename-peer bo zoe",
+        ["ok, error exists, ok bo=office zoe=lab", "error exists, ok, ok ada=lab zoe=office"],
+      ),
+      (
+        "rename-peer ada eve",
+        [
+          "ok, error no-such-peer, ok bo=office zoe=lab",
+          "error no-such-peer, ok, ok bo=office eve=lab",
+        ],
+      ),
+      (
+        "move-peer ada office",
+        ["ok, error no-such-peer, ok bo=office zoe=lab", "ok, ok 0, ok bo=office zoe=office"],
+      ),
+      (
+        "remove-peer ada",
+        ["ok, error no-such-peer, ok bo=office zoe=lab", "error no-such-peer, ok, ok bo=office"],
+      ),
+    )
+    (first_reply, second_reply) = race("rename-peer ada zoe", second)
+    outcome = "{first_reply}, {second_reply}, {command("list-peers")}"
+    expect outcome == outcomes[0] or outcome == outcomes[1]
   })
 }
 

@@ -95,6 +95,7 @@ fn run(command: Command) -> List<Text> {
   claim before State.remove_policy(_, name) { command == :remove_policy(name) }
   claim before State.add_peer(_, name, peer) { command == :add_peer(name, peer.policy) }
   claim before State.move_peer(_, name, policy) { command == :move_peer(name, policy) }
+  claim before State.rename_peer(_, name, new_name) { command == :rename_peer(name, new_name) }
   claim before State.remove_peer(_, name) { command == :remove_peer(name) }
   claim before State.set_group(_, name, items, _) { command == :set_group(name, items.list) }
   claim before State.remove_group(_, name) { command == :remove_group(name) }
@@ -106,6 +107,7 @@ fn run(command: Command) -> List<Text> {
       :remove_policy(_) => State.remove_policy returned _
       :add_peer(_, _) => State.add_peer returned _
       :move_peer(_, _) => State.move_peer returned _
+      :rename_peer(_, _) => State.rename_peer returned _
       :remove_peer(_) => State.remove_peer returned _
       :set_group(_, _) => State.set_group returned _
       :remove_group(_) => State.remove_group returned _
@@ -165,6 +167,11 @@ fn run(command: Command) -> List<Text> {
         ("touched", "{touched}"),
       ])
       ["{touched}"]
+    }
+    :rename_peer(name, new_name) => {
+      save(command, state => state.rename_peer(name, new_name))
+      logging.info("peer renamed", [("peer", "{name}"), ("to", "{new_name}")])
+      []
     }
     :remove_peer(name) => {
       save(command, state => state.remove_peer(name))

@@ -422,6 +422,34 @@ pub fn State.move_peer(edit self, name: Name, policy: Name) -> Bool {
   not is_same
 }
 
+pub fn State.rename_peer(edit self, name: Name, new_name: Name) {
+  claim if not (old @peers).has(name) {
+    fails :no_such_peer
+  } else if (old @peers).has(new_name) {
+    fails :exists
+  } else {
+    succeeds
+  }
+
+  claim if fails { identical(self, old self) }
+
+  // The peer keeps its token and its policy, and has only the new name.
+  claim if succeeds {
+    @peers.row(new_name) == (old @peers).row(name) and not @peers.has(name)
+  }
+
+  claim identical(self, State { ..old self, peers: @peers })
+  claim every other: Name {
+    other == name or other == new_name or @peers.row(other) == (old @peers).row(other)
+  }
+
+  peer = @peers.get(name) else fail Refusal.no_such_peer
+  if @peers.has(new_name) { fail Refusal.exists }
+  if not @policies.has(peer.policy) { panic("a policy stays while any peer has it") }
+  @peers.remove(name)
+  @peers.insert(new_name, peer)
+}
+
 pub fn State.remove_peer(edit self, name: Name) {
   claim succeeds == (old @peers).has(name)
   claim @peers.row(name) is none
