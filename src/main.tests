@@ -1008,6 +1008,77 @@ test "when two operators edit peers at once, a rename comes wholly before or aft
   })
 }
 
+test "a connected peer is sent nothing when it's renamed, and only its own changes afterward" {
+  with_server(() => {
+    expect command("set-policy lab allow ::1") == "ok 0"
+    expect command("set-policy office allow ::2") == "ok 0"
+    _ = join("ada", "lab")
+    expect_replies([("rename-peer ada eve", "ok"), ("rename-peer eve zoe", "ok")])
+    for name in ["ada", "eve"] { _ = add_peer(name, "office") }
+    expect command("set-policy office allow ::3") == "ok 2"
+    expect command("remove-peer ada") == "ok"
+    expect receive("ada") == ""
+
+    expect command("set-policy lab allow ::4") == "ok 1"
+    expect_change("ada", ["remove ::1/128", "add ::4/128"], 2)
+    expect command("move-peer zoe office") == "ok 1"
+    expect_change("ada", ["remove ::4/128", "add ::3/128"], 3)
+    expect command("remove-peer zoe") == "ok"
+    expect receive("ada") == "change\nremove ::3/128\nend 4\n"
+    expect send("ada", "ack 4\n") == "error denied\n"
+  })
+}
+
+test "peers that swap names while their acknowledgments are due still get their own changes" {
+  with_server(() => {
+    expect command("set-policy lab allow ::1") == "ok 0"
+    expect command("set-policy office allow ::2") == "ok 0"
+    _ = (connect_peer("ada", add_peer("ada", "lab")), connect_peer("bo", add_peer("bo", "office")))
+    expect_replies([
+      ("rename-peer ada spare", "ok"),
+      ("rename-peer bo ada", "ok"),
+      ("rename-peer spare bo", "ok"),
+      ("set-policy lab allow ::3", "ok 1"),
+    ])
+    expect send("ada", "ack 1\n") == "change\nremove ::1/128\nadd ::3/128\nend 2\n"
+    expect send("bo", "ack 1\n") == ""
+  })
+}
+
+test "a peer that signs in just as it's renamed is either denied or kept up to date" {
+  with_server(() => {
+    expect command("set-policy lab allow ::1") == "ok 0"
+    token = add_peer("ada", "lab")
+    name = each("ada", "zoe")
+    (reply, opening) = simulate(
+      only: [],
+      () => tasks.all(() => command("rename-peer ada zoe"), () => connect_peer(name, token)),
+    )
+    expect reply == "ok"
+    if opening != "error denied\n" {
+      expect opening == "set\nadd ::1/128\nend 1\n" and send(name, "ack 1\n") == ""
+      expect command("set-policy lab allow ::2") == "ok 1"
+      expect_change(name, ["remove ::1/128", "add ::2/128"], 2)
+    }
+  })
+}
+
+test "a connected peer still gets its changes when a second rename can't be saved" {
+  with_server(() => {
+    expect command("set-policy lab allow ::1") == "ok 0"
+    _ = join("ada", "lab")
+    expect command("rename-peer ada eve") == "ok"
+    is_full = each(true, false)
+    set_disk_fault(if is_full { :full } else { :error })
+    expect command("rename-peer eve zoe") == "error {if is_full { "not" } else { "maybe" }}-saved"
+
+    set_disk_fault(:ok)
+    wait(1m)
+    expect command("set-policy lab allow ::2") == "ok 1"
+    expect_change("ada", ["remove ::1/128", "add ::2/128"], 2)
+  })
+}
+
 // ## The server against a plain model
 
 // Generated policies name only these addresses. None is next to another, so each is its own prefix.

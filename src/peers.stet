@@ -31,7 +31,7 @@ pub fn handle_connection(edit connection: listener.Connection) {
   // A session is for the name and token on the login line, and begins with the policy that they
   // gave.
   claim before push_updates(_, credentials, first) {
-    (any saved_policy(asked) returned some(policy) { asked == credentials and policy == first })
+    (any login_policy(asked) returned some(policy) { asked == credentials and policy == first })
       and any listener.Connection.read_line returned line { is_login(line, credentials) }
   }
 
@@ -46,6 +46,7 @@ pub fn handle_connection(edit connection: listener.Connection) {
   // `denied` makes a peer drop its routes, so it's never said of a name and token that work.
   claim before refuse(_, refusal) {
     refusal is not :denied
+      or last login_policy returned none
       or last saved_policy returned none
       or any listener.Connection.read_line returned line { not is_well_formed_login(line) }
         and push_updates never called
@@ -57,7 +58,7 @@ pub fn handle_connection(edit connection: listener.Connection) {
   name = Name.of(word) else return refuse(edit connection, :denied)
   credentials = Credentials { name, token_hash: tokens.hash(token) }
   source = auth_throttle.from_conn(connection.socket).unless_long_token_text(token)
-  match auth_throttle.attempt(source, () => saved_policy(credentials)) {
+  match auth_throttle.attempt(source, () => login_policy(credentials)) {
     :valid(policy) => with Log = logging.ExtraFields { fields: [("peer", "{name}")] } {
       logging.info("peer connected")
       _place = Place(name, connection.socket)  // This is held until the session ends.
@@ -154,12 +155,21 @@ spec fn is_saved(policy: Policy) -> Bool {
     and if found is some(saved) { saved == policy } else { policy.allowed.is_empty() }
 }
 
-fn saved_policy(credentials: Credentials) -> Frozen<Policy>? {
+fn login_policy(credentials: Credentials) -> Frozen<Policy>? {
   claim any saved_state.Database<State>.state returned state {
     result == state.policy_for(credentials)
   }
 
   database.state().policy_for(credentials)
+}
+
+// A login has to give the peer's current name, but a session follows its peer through renames.
+fn saved_policy(credentials: Credentials) -> Frozen<Policy>? {
+  claim any saved_state.Database<State>.state returned state {
+    result == state.session_policy(credentials)
+  }
+
+  database.state().session_policy(credentials)
 }
 
 // Returns once the peer's prefixes may differ from `held`'s, which they may already.
@@ -177,11 +187,11 @@ fn wait_for_news(edit connection: listener.Connection, credentials: Credentials,
 
 // A watch only wakes for later saves, so this has to notice one that came while an `ack` was due.
 fn has_news(state: State, credentials: Credentials, held: Policy) -> Bool {
-  claim if state.policy_for(credentials) returns found {
+  claim if state.session_policy(credentials) returns found {
     result == not (found is some(policy) and policy.reaches_same(held))
   }
 
-  current = state.policy_for(credentials) else return true
+  current = state.session_policy(credentials) else return true
   not current.has_same_prefixes(held)
 }
 

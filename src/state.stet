@@ -29,6 +29,11 @@ pub type State {
   // The policies that name groups, as they were written. Their rows in `policies` have what they
   // come to, and are saved in the same change as any edit to those groups.
   definitions: store.Table<Name, Frozen<Definition>, store.InMemory, Uses> = store.Table(),
+
+  // The latest name of each peer that has been renamed, so that its connections can still find it.
+  // This isn't saved, since no connection outlives the daemon. An index of every peer's token would
+  // do too, but would double the memory that peers take.
+  renamed: store.Table<TokenHash, Name, store.Unsaved> = store.Table(),
 }
 
 pub State is store.Tables
@@ -127,11 +132,12 @@ spec fn State.reaches_same(self, other: State, peer: Name) -> Bool {
 
 // Every peer, every group and every other policy is the same in both states.
 spec fn State.differs_only_in_policy(self, before: State, policy: Name) -> Bool {
-  identical(@peers, before.peers) and identical(@groups, before.groups) and every other: Name {
-    other == policy
-      or (identical(@policies.row(other), before.policies.row(other))
-        and identical(@definitions.row(other), before.definitions.row(other)))
-  }
+  identical(self, State { ..before, policies: @policies, definitions: @definitions })
+    and every other: Name {
+      other == policy
+        or (identical(@policies.row(other), before.policies.row(other))
+          and identical(@definitions.row(other), before.definitions.row(other)))
+    }
 }
 
 pub fn State.policy(self, name: Name) -> Frozen<Policy> {
@@ -270,7 +276,7 @@ pub fn State.set_group(edit self, name: Name, take items: Frozen<Items>, room: I
 
   // Nothing else changes, but for what the policies that name groups come to.
   claim @groups.differs_only_in(old @groups, name)
-  claim identical(@peers, old @peers) and identical(@definitions, old @definitions)
+  claim identical(self, State { ..old self, groups: @groups, policies: @policies })
   claim every other: Name {
     @definitions.has(other) or identical(@policies.row(other), (old @policies).row(other))
   }
@@ -380,6 +386,34 @@ pub fn State.policy_for(self, credentials: Credentials) -> Frozen<Policy>? {
   @policies.get(peer.policy) else panic("a policy stays while any peer has it")
 }
 
+// The same, for a connection that has already signed in, and whose peer may have been renamed
+// since.
+pub fn State.session_policy(self, login: Credentials) -> Frozen<Policy>? {
+  claim identical(result, if @session_peer(login) is some(name) { @policy_of(name) } else { none })
+
+  // It only ever gives the policy of a peer that has this token.
+  claim if @session_peer(login) is some(name) {
+    result is not none and @peers.row(name)?.token_hash == login.token_hash
+  }
+
+  if @policy_for(login) is some(policy) { return policy }
+  @policy_for(Credentials { ..login, name: try @renamed.get(login.token_hash) })
+}
+
+// The peer whose updates a connection gets, given what it signed in with.
+spec fn State.session_peer(self, login: Credentials) -> Name? {
+  if @peers.row(login.name)?.token_hash == login.token_hash { return login.name }
+  name = try @renamed.row(login.token_hash)
+  if @peers.row(name)?.token_hash == login.token_hash { name } else { none }
+}
+
+// Whether the same connections belong to the same peers, leaving aside those with this token.
+spec fn State.keeps_other_sessions(self, before: State, token_hash: TokenHash?) -> Bool {
+  every login: Credentials {
+    login.token_hash == token_hash or @session_peer(login) == before.session_peer(login)
+  }
+}
+
 // Returns each peer's name, and its policy's.
 pub fn State.assignments(self) -> List<(Name, Name)> {
   @peers.all().to_list().map(((name, peer)) => (name, peer.policy))
@@ -438,23 +472,35 @@ pub fn State.rename_peer(edit self, name: Name, new_name: Name) {
     @peers.row(new_name) == (old @peers).row(name) and not @peers.has(name)
   }
 
-  claim identical(self, State { ..old self, peers: @peers })
+  claim identical(self, State { ..old self, peers: @peers, renamed: @renamed })
   claim every other: Name {
     other == name or other == new_name or @peers.row(other) == (old @peers).row(other)
   }
+
+  // Its connections follow it, and nobody else's are affected.
+  claim if succeeds {
+    every login: Credentials {
+      if (old self).session_peer(login) == name { @session_peer(login) == new_name }
+    }
+  }
+
+  claim @keeps_other_sessions(old self, (old @peers).row(name)?.token_hash)
 
   peer = @peers.get(name) else fail Refusal.no_such_peer
   if @peers.has(new_name) { fail Refusal.exists }
   if not @policies.has(peer.policy) { panic("a policy stays while any peer has it") }
   @peers.remove(name)
   @peers.insert(new_name, peer)
+  @renamed.put(peer.token_hash, new_name)
 }
 
 pub fn State.remove_peer(edit self, name: Name) {
   claim succeeds == (old @peers).has(name)
   claim @peers.row(name) is none
-  claim @differs_only_in_peer(old self, name)
+  claim State { ..self, renamed: old @renamed }.differs_only_in_peer(old self, name)
+  claim @keeps_other_sessions(old self, (old @peers).row(name)?.token_hash)
 
-  if not @peers.has(name) { fail Refusal.no_such_peer }
+  peer = @peers.get(name) else fail Refusal.no_such_peer
   @peers.remove(name)
+  @renamed.remove(peer.token_hash)
 }

@@ -27,3 +27,11 @@ test "the rules refuse to remove a policy that a peer has" {
   expect is_allowed(state => state.policies.remove("office"))
   expect not is_allowed(state => state.policies.remove("lab"))
 }
+
+test "a removed peer leaves nothing behind, however often it was renamed" {
+  var state = sample_state()
+  state.rename_peer("ada", "eve")
+  state.rename_peer("eve", "zoe")
+  state.remove_peer("zoe")
+  expect state.peers.size() == 0 and state.renamed.size() == 0
+}
