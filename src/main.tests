@@ -1079,6 +1079,26 @@ test "a connected peer still gets its changes when a second rename can't be save
   })
 }
 
+test "a renamed peer's connections count toward its own 16, and not those of its old name" {
+  with_server(() => {
+    expect command("set-policy lab allow") == "ok 0"
+    token = join("ada", "lab")
+    expect command("rename-peer ada zoe") == "ok"
+    newcomer_token = add_peer("ada", "lab")
+    for (name, own_token) in [("ada", newcomer_token), ("zoe", token)] {
+      for number in 0..16 {
+        expect not write_bytes("ada", "", 100ms).is_closed()
+        connection = "{name}-{number}"
+        connect_to(connection, 7000)
+        expect send(connection, "login {name} {own_token}\nack 1\n") == "set\nend 1\n"
+      }
+    }
+
+    expect write_bytes("ada", "", 100ms).is_closed()
+    for oldest in ["ada-0", "zoe-0"] { expect not write_bytes(oldest, "", 100ms).is_closed() }
+  })
+}
+
 // ## The server against a plain model
 
 // Generated policies name only these addresses. None is next to another, so each is its own prefix.

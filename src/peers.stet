@@ -61,7 +61,9 @@ pub fn handle_connection(edit connection: listener.Connection) {
   match auth_throttle.attempt(source, () => login_policy(credentials)) {
     :valid(policy) => with Log = logging.ExtraFields { fields: [("peer", "{name}")] } {
       logging.info("peer connected")
-      _place = Place(name, connection.socket)  // This is held until the session ends.
+
+      // This is held until the session ends.
+      _place = Place(credentials.token_hash, connection.socket)
       push_updates(edit connection, credentials, policy) catch Refusal(refusal) {
         logging.warn("peer disconnected", [("reason", "{refusal.word}")])
         refuse(edit connection, refusal)
