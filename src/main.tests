@@ -1122,13 +1122,14 @@ type Action =
   | remove_group(GroupName)
   | add_peer(PeerName, PolicyName)
   | move_peer(PeerName, PolicyName)
+  | rename_peer(PeerName, PeerName)
   | remove_peer(PeerName)
   | reconnect(PeerName)
   | lose_power
 
 type Actions = List<Action> where it.size <= 12
 
-// Every peer is connected, and `number` is that of its latest update.
+// Every peer has a connection, which is named by its token. `number` is that of its latest update.
 data ModelPeer { policy: PolicyName, token: Text, number: Int = 1 }
 
 type Model {
@@ -1199,8 +1200,9 @@ fn update_lines(before: [Host], after: [Host]) -> Text {
 fn Model.connect(edit self, name: PeerName) {
   whole_set = "set\n{update_lines([], @routes(name))}end 1\n"
   edit peer = @peers.get(name) else return
-  expect connect_peer(name.name, peer.token) == whole_set
-  expect send(name.name, "ack 1\n") == ""
+  connect_to(peer.token, 7000)
+  expect send(peer.token, "login {name.name} {peer.token}\n") == whole_set
+  expect send(peer.token, "ack 1\n") == ""
   peer.number = 1
 }
 
@@ -1276,6 +1278,19 @@ fn Model.act(edit self, action: Action) {
         expect reply == "ok {@count_touched(before)}"
       }
     }
+    :rename_peer(name, new_name) => {
+      reply = command("rename-peer {name.name} {new_name.name}")
+      if not @peers.has(name) {
+        expect reply == "error no-such-peer"
+      } else if @peers.has(new_name) {
+        expect reply == "error exists"
+      } else {
+        @peers[new_name] = before.peers[name]
+        @peers.swap_remove(name)
+        expect reply == "ok"
+        expect connect_peer(name.name, @peers[new_name].token) == "error denied\n"
+      }
+    }
     :remove_peer(name) => {
       reply = command("remove-peer {name.name}")
       expect reply == if @peers.has(name) { "ok" } else { "error no-such-peer" }
@@ -1294,18 +1309,19 @@ fn Model.act(edit self, action: Action) {
 // Checks all that was pushed to the peers that were connected before an action, and acknowledges
 // it.
 fn Model.check_pushes(edit self, before: Model) {
-  for name, was in before.peers {
-    lines = update_lines(before.routes(name), @routes(name))
-    goodbye = if @peers.has(name) { "" } else { "error denied\n" }
+  for old_name, was in before.peers {
+    name = PeerName.all.first_where(candidate => @peers.get(candidate)?.token == was.token)
+    lines = update_lines(before.routes(old_name), name.map(found => @routes(found)) else [])
+    goodbye = if name is none { "error denied\n" } else { "" }
     if lines.is_empty() {
-      expect receive(name.name) == goodbye
+      expect receive(was.token) == goodbye
       continue
     }
 
     number = was.number + 1
-    expect receive(name.name) == "change\n{lines}end {number}\n"
-    expect send(name.name, "ack {number}\n") == goodbye
-    if edit @peers.get(name) is some(peer) { peer.number = number }
+    expect receive(was.token) == "change\n{lines}end {number}\n"
+    expect send(was.token, "ack {number}\n") == goodbye
+    if name is some(found) { @peers[found].number = number }
   }
 }
 
