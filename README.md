@@ -10,7 +10,7 @@ A daemon that pushes each tunnel peer the smallest set of prefixes that covers i
 
 `OPERATOR_TOKENS` has a `NAME:TOKEN` pair for each operator, with commas between them. Both ports speak lines of text over TCP, with no encryption, so keep them on a private network. The log goes to standard error, and has each change, who made it, and the policies and peers that it touched. Send it to a file, since a slow pipe can lose lines.
 
-Each connected peer needs about three of the open files that `ulimit -Hn` allows, and any more peers get `error full`. A prefix takes 24 bytes of memory, however many peers have its policy. Once three quarters of the machine's memory is in use, or of `STET_MEMORY` if that's set, edits that need more get `error not-saved`.
+Each connected peer needs about three of the open files that `ulimit -Hn` allows, and any more peers get `error full`. A prefix takes 24 bytes of memory, however many peers have its policy, and a renamed peer takes about 120 more until the next restart. Once three quarters of the machine's memory is in use, or of `STET_MEMORY` if that's set, edits that need more get `error not-saved`.
 
 Here an operator and then a peer connect. `>` is what they send, and `<` is what they get.
 
@@ -47,6 +47,7 @@ After `login TOKEN`, each command gets one line: `ok` and any result, or `error`
 | `remove-policy NAME` | Refused while a peer has it |
 | `add-peer NAME POLICY` | The peer's token, which is shown only this once |
 | `move-peer NAME POLICY` | 1 if the peer's prefixes changed, and otherwise 0 |
+| `rename-peer OLD NEW` | Changes only the name, so the peer keeps its token, its policy and its connections. OLD is free at once. Refused if a peer is called NEW |
 | `remove-peer NAME` | If the peer is connected, its routes are withdrawn and it's disconnected |
 | `set-group NAME ITEM…` | Creates or replaces a group. Gives the number of peers whose prefixes changed, connected or not |
 | `get-group NAME` | Its items |
@@ -96,6 +97,7 @@ A peer sends `login NAME TOKEN`, and from then on only acknowledges updates.
 - Nothing more is sent until that `ack`. Edits made meanwhile come as one change.
 - A peer that can't apply an update reconnects, and gets its whole set. One that doesn't acknowledge is sent `error no-ack` and disconnected, so that it does the same.
 - `error denied` means that there's no such peer or the token is wrong, and the peer should drop its routes. After any other error or disconnection, it keeps them and reconnects.
+- A peer that's renamed stays connected and isn't told. Its next login has to give the new name, since the old one gets `error denied`.
 
 ## What's proved
 
@@ -116,6 +118,8 @@ A peer sends `login NAME TOKEN`, and from then on only acknowledges updates.
 
 - A peer's name and token hash give its own policy, and no other hash gives any. Making and hashing tokens is only tested.
 - Setting a policy or a group, or moving a peer, reports just the peers whose addresses changed, each once. Setting a group reports the policies too. Putting that in the reply and the log is only tested.
+- A rename gives the peer's token and policy to the new name, and leaves no peer with the old one. It's refused, with nothing changed, exactly when the old name is missing or else the new one is taken.
+- A connection that belonged to a renamed peer still does. Renaming or removing a peer doesn't affect a connection that gave another token. No two peers are expected to draw the same one.
 - An edit changes just the policy, group or peer that it names, and a group edit also what the policies that name groups come to.
 - Unless saving it fails, an edit is refused only for a missing or taken name, a policy or group in use, or a full table. The limits on a policy's size are checked earlier. For `set-group`, and for a policy that names groups, when it's refused is only tested.
 - After any command, a policy that names groups reaches just the addresses that it would with every group written out in full, as the groups then are. So no saved state is partway through a group edit.
@@ -131,11 +135,11 @@ A peer sends `login NAME TOKEN`, and from then on only acknowledges updates.
 
 **A peer's connection,** up to the bytes that are handed to the socket library:
 
-- Each update leads to the policy that's saved for the name and token on the login line, or to no routes once they no longer work.
+- A login has to give a peer's current name and its token. Each update leads to the policy that's saved for that peer, whatever it's called by then, or to no routes once it's removed.
 - The first update is the whole set. Each later one is the change from the set that the peer last acknowledged, and is never empty.
 - An update has exactly the lines for those prefixes, in order, and ends with the next number. Only the `ack` of that number lets the session go on.
 - Apart from updates, a peer is only sent an error's fixed word. A failed login gets `denied`, or `try-later` if it's throttled, whether or not the name exists.
-- A peer is only told `denied` if its login line is malformed, or its name and token don't work. One that's removed while it's connected has first acknowledged that it has no routes.
+- A peer is only told `denied` if its login line is malformed, its name and token don't work when it signs in, or it's removed while it's connected. In that last case it has first acknowledged that it has no routes.
 - A session only waits for news once its peer has acknowledged the addresses that it last read. That a later edit wakes it is only tested.
 
 ## What's only tested
@@ -143,7 +147,7 @@ A peer sends `login NAME TOKEN`, and from then on only acknowledges updates.
 - Delivery: that every change does arrive, and that a peer catches up after it drops an update, is slow, or reconnects in the middle of one. Replies and pushes are compared with a plain model of the whole server.
 - That a peer or a stranger is sent the same whether or not another peer and its policy exist. How long a reply takes isn't compared.
 - The replies to operators, the log, the timeouts, and the limits on lines, ranges and prefixes.
-- That a confirmed change survives a crash, a power failure or a full disk, and that a group edit is then whole or absent.
-- That two operators who edit groups and policies at once get what they would if one had gone first.
-- That a peer which leaks connections or stops reading doesn't shut out the others.
-- The built daemon at its limits: the largest policy, 100,000 policies, groups and peers, the deepest nesting, a group edit that doesn't fit in memory, and a restart with its memory full.
+- That a confirmed change survives a crash, a power failure or a full disk, and that a group edit or a rename is then whole or absent.
+- That two operators who edit groups, policies or peers at once get what they would if one had gone first.
+- That a peer which leaks connections or stops reading doesn't shut out the others, and that its limit on connections follows it through a rename.
+- The built daemon at its limits: the largest policy, 100,000 policies, groups and peers, a rename of each of those peers, the deepest nesting, a group edit that doesn't fit in memory, and a restart with its memory full.
