@@ -118,7 +118,7 @@ A peer sends `login NAME TOKEN`, and from then on only acknowledges updates.
 
 - A peer's name and token hash give its own policy, and no other hash gives any. Making and hashing tokens is only tested.
 - Setting a policy or a group, or moving a peer, reports just the peers whose addresses changed, each once. Setting a group reports the policies too. Putting that in the reply and the log is only tested.
-- A rename gives the peer's token and policy to the new name, and leaves no peer with the old one. It's refused, with nothing changed, exactly when the old name is missing or else the new one is taken.
+- A rename gives the peer's token and policy to the new name, and leaves no peer with the old one. Unless saving it fails, a well-formed one is refused, with nothing changed, exactly when the old name is missing or else the new one is taken.
 - A connection that belonged to a renamed peer still does. Renaming or removing a peer doesn't affect a connection that gave another token. No two peers are expected to draw the same one.
 - An edit changes just the policy, group or peer that it names, and a group edit also what the policies that name groups come to.
 - Unless saving it fails, an edit is refused only for a missing or taken name, a policy or group in use, or a full table. The limits on a policy's size are checked earlier. For `set-group`, and for a policy that names groups, when it's refused is only tested.
