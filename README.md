@@ -101,6 +101,8 @@ A peer sends `login NAME TOKEN`, and from then on only acknowledges updates.
 
 ## What's proved
 
+The proofs assume that memory and time don't run out. That a good command is carried out, and that each update is sent and arrives, is only tested.
+
 **The prefixes,** for every policy, in both families:
 
 - They cover exactly the addresses that are allowed and not excluded.
@@ -116,31 +118,32 @@ A peer sends `login NAME TOKEN`, and from then on only acknowledges updates.
 
 **The saved policies, groups and peers.** These proofs take the store's word for how its tables work, and that it discards a change that fails.
 
-- A peer's name and token hash give its own policy, and no other hash gives any. Making and hashing tokens is only tested.
-- Setting a policy or a group, or moving a peer, reports just the peers whose addresses changed, each once. Setting a group reports the policies too. Putting that in the reply and the log is only tested.
-- A rename gives the peer's token and policy to the new name, and leaves no peer with the old one. Unless saving it fails, a well-formed one is refused, with nothing changed, exactly when the old name is missing or else the new one is taken.
-- A connection that belonged to a renamed peer still does. Renaming or removing a peer doesn't affect a connection that gave another token. No two peers are expected to draw the same one.
-- An edit changes just the policy, group or peer that it names, and a group edit also what the policies that name groups come to.
-- Unless saving it fails, an edit is refused only for a missing or taken name, a policy or group in use, or a full table. The limits on a policy's size are checked earlier. For `set-group`, and for a policy that names groups, when it's refused is only tested.
+- A peer's name and token give its own policy, and no other token gives any. Tokens are compared by their hashes, and making and hashing them is only tested.
+- An edit changes just the policy, group or peer that it names. A group edit may also change the prefixes of policies that name groups.
+- Setting a policy or a group, or moving a peer, finds just the peers whose addresses changed, each once. Setting a group finds the policies too. Putting that in the reply and the log is only tested.
+- A rename gives the peer's token and policy to the new name, and leaves no peer with the old one.
+- A renamed peer keeps its connections. Renaming or removing a peer doesn't affect another's connections, as long as their random tokens differ.
+- The saved state refuses an edit only for a missing or taken name, a policy or group in use, or a full table, and is then unchanged. It refuses a rename exactly when the old name is missing or the new one is taken. Other refusals are only tested: a malformed or oversized command, a failed save, and any refusal of `set-group` or of a policy that names groups.
 - After any command, a policy that names groups reaches just the addresses that it would with every group written out in full, as the groups then are. So no saved state is partway through a group edit.
 - After any command, every group that's named exists, and no group contains itself. No group, and no policy that names one, counts more than 10,000 ranges.
-- Every peer's policy exists, after any command. That's also checked at run time, on every change.
-- A policy that's encoded and decoded has the same ranges, in order, and the same prefixes. The proof uses Stet's binary format, but not the store's own reader and writer, so the trip through the disk is only tested. So is all of that for groups, and for where a policy names them.
+- After any command, every peer's policy exists. That's also checked at run time, on every change.
+- A policy's ranges come back from Stet's binary format in the same order, and give the same prefixes. The trip through the disk is only tested, and so is the format of everything else that's saved.
 
 **An operator's connection.** Stet's server library is trusted to check the token, and to sync a change before it says so.
 
 - No command runs until an operator's token has been accepted, and nothing but a command edits a policy, a group or a peer.
-- A command that edits is only done once it has made its edit and the store has confirmed that. The edit has the command's own names and items.
+- A command that edits only succeeds once the store has confirmed its edit, which has the command's own names and items. Turning that into `ok` or `error` is only tested.
 - No reply is held back while a later command runs.
 
 **A peer's connection,** up to the bytes that are handed to the socket library:
 
-- A login has to give a peer's current name and its token. Each update leads to the policy that's saved for that peer, whatever it's called by then, or to no routes once it's removed.
+- A login has to give a peer's current name and its token.
+- Each update leads to the peer's own policy, whatever the peer is called by then, or to no routes if it has been removed. That's as of when the connection last looked it up, so a slow peer may still be getting an update that's out of date.
 - The first update is the whole set. Each later one is the change from the set that the peer last acknowledged, and is never empty.
-- An update has exactly the lines for those prefixes, in order, and ends with the next number. Only the `ack` of that number lets the session go on.
-- Apart from updates, a peer is only sent an error's fixed word. A failed login gets `denied`, or `try-later` if it's throttled, whether or not the name exists.
+- An update has exactly the lines for those prefixes, in order, and ends with the next number. Only the `ack` of that number lets the connection go on.
+- Apart from updates, a peer is only sent an error's fixed word. For a wrong name or token that's `denied`, or `try-later` if it's throttled, whether or not the name exists. The words for a full daemon and an overlong line are sent outside this proof.
 - A peer is only told `denied` if its login line is malformed, its name and token don't work when it signs in, or it's removed while it's connected. In that last case it has first acknowledged that it has no routes.
-- A session only waits for news once its peer has acknowledged the addresses that it last read. That a later edit wakes it is only tested.
+- A connection only waits for the next edit once the peer has acknowledged the addresses that were last looked up for it. That the next edit wakes it is only tested.
 
 ## What's only tested
 
