@@ -1,5 +1,39 @@
 # Reviews
 
+## 2027-01-07, at 9017726
+A second look at the same code, where the review below didn't go. Its bugs and questions still stand. There are two more bugs, both small and both seen in the built daemon. Neither gives a peer a wrong set or loses data.
+
+### Bugs
+**1. Far fewer peers can connect than README.md says, when `STET_MEMORY` is set.**
+
+Input: with `STET_MEMORY=1G` and `ulimit -Hn` at 20,000, `set-policy s allow 10.0.0.0/8`, add 5,000 peers with `s`, and connect each once.
+
+Right answer: all of them get their set. The only limit that README.md gives for connected peers is about three open files each, which makes room for over 6,000, and memory is nearly empty.
+
+What it did: peer 4,097 got `error full`, with 74 MB in use. It stops at 2,048 peers with 512M, and at 512 with 128M, where 19 MB was in use. An operator who sizes the daemon by README.md has peers that get no routes, so it may be README.md that's wrong.
+
+**2. A policy with far too many prefixes resets the operator's connection, though memory isn't nearly full.**
+
+Input: on an empty daemon with `STET_MEMORY=128M`, `set-policy x allow` and then the 10,000 ranges `N::1-N:ffff:ffff:ffff:ffff:ffff:ffff:fffe`, for N from 0 to 270f in hex.
+
+Right answer: `error too-many-prefixes`, as an empty daemon with 256M gives. README.md says that each command gets one line, and NOTES.md only allows a reset when memory is nearly full.
+
+What it did: it reset the connection on every try, so the operator can't tell what's wrong, or whether the edit was made. It wasn't. The log has `task stopped: Memory` and a stack trace, but not the operator or the policy. The same happens with 256M or 512M half full, and when such ranges come from a group.
+
+### For the owner to decide
+- **Should rule 9 hold against a client that keeps sending on connections that were refused?** With 1,024 open files, which makes room for 352 peers, eve kept 450 connections going. On each she signed in, sent `ack 1` and a stray line, and then a byte every 20 ms, and she reopened any that closed, about 200 a second. Her limit of 16 didn't stop that, and ada, at another address, got `error full` on 48 of 50 logins. A stranger with a wrong token did the same. Connected peers still got their changes, and operators could still edit. It's close to a flood, and the server library documents that it waits for such a client, so it isn't counted as a bug.
+
+### What else was tried, and was right
+- Data folders from the builds before groups and before renames, with their tokens. Going back works as far as the build before renames, and the one before groups refuses a folder that has any.
+- Operators who close, half close or reset their connection during a group edit, and SIGTERM or SIGINT during one. Each edit that was made had its log lines. SIGHUP ends the daemon at once, like a kill.
+- The log of a policy edit and a group edit that each touch 100,000 peers with the longest names.
+- 80 healthy peers that each sign in at a different version of a large policy, which keeps no old version in memory. 2,000 peers on a policy of 95,000 prefixes, beside one whose changes still came within a second.
+- 450 connections that are silent, stop partway through a login, or are leaked by one peer. Others could still connect.
+- A renamed peer that stays connected while the data file is rewritten three times. Ten kills amid edits with memory full, most of them during a rewrite, and restarts after memory was filled and emptied in turn.
+- With memory full: logins, a rename, a move, and removing a policy or a group that names 9,999 groups.
+- Nine operators sending oversized edits among 1,200 good ones, all of which were saved and logged. One connection that saves 1 GB of prefixes, a group named 10,000 times, and the longest ranges that fit a line.
+- Empty and malformed `OPERATOR_TOKENS`, and one address for both ports.
+
 ## 2027-01-07, at f7f03e3
 Two bugs, both seen in the built daemon. Neither gives a peer a wrong set.
 
