@@ -5,7 +5,7 @@ import u128 { U128 }
 import server/store
 import ./items { Definition, Item, Items, max_ranges }
 import ./names { Name }
-import ./policies { is_listed, max_prefixes, Policy }
+import ./policies { is_listed, Policy }
 import ./ranges { Family, Range }
 import ./refusal { OverLimit, Refusal }
 
@@ -225,9 +225,7 @@ pub fn Groups.resolve(self, definition: Definition) -> Policy {
   (allowed_ranges, excluded_ranges) = (@write_out(allowed), @write_out(excluded))
   proof lists_as_written_out(self, allowed, allowed_ranges)
   proof lists_as_written_out(self, excluded, excluded_ranges)
-  policy = Policy.reduced(allowed_ranges, excluded_ranges)
-  if policy.prefix_count() > max_prefixes { fail Refusal.too_many_prefixes }
-  policy
+  Policy.reduced(allowed_ranges, excluded_ranges)
 }
 
 // Returns the group, and all that contain it, directly or through others.

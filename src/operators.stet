@@ -13,7 +13,7 @@ import server/saved_state
 import ./commands { Command }
 import ./items { are_ranges, Definition, Item, Items, plain_ranges }
 import ./names { Name }
-import ./policies { max_prefixes, Policy }
+import ./policies { Policy }
 import ./ranges { Family, Range }
 import ./refusal { OverLimit, Refusal }
 import ./state { database, NoRoom, Peer, State, Touched }
@@ -239,11 +239,7 @@ fn log_fields(names: [Name]) -> List<Text> { names.chunks(15).map(chunk => chunk
 fn compute_policy(allowed: List<Range>, excluded: List<Range>) -> Frozen<Policy> {
   claim if succeeds { result.allowed == allowed and result.excluded == excluded }
 
-  cores.compute(() => {
-    policy = Policy(allowed, excluded)
-    if policy.prefix_count() > max_prefixes { fail Refusal.too_many_prefixes }
-    Frozen.of(policy)
-  }) else fail Refusal.try_later
+  cores.compute(() => Frozen.of(Policy.limited(allowed, excluded))) else fail Refusal.try_later
 }
 
 // Runs `apply` on a draft of the State, and waits until its edits are on disk.

@@ -3,9 +3,10 @@ import bytes { Bytes }
 import u128 { U128 }
 import ./prefixes { covers, is_smallest, Prefix }
 import ./ranges { Family, Range }
+import ./refusal { Refusal }
 import ./spans { is_in, Span }
 
-pub const max_prefixes = 100_000
+const max_prefixes = 100_000
 
 pub type Policy {
   pub readonly allowed: List<Range>,
@@ -47,17 +48,37 @@ pub fn Policy.new(take allowed: List<Range>, take excluded: List<Range>) -> Poli
   }
 }
 
+// The same, for ranges that an operator gave. Those may come to millions of prefixes, which are
+// counted before any is built.
+pub fn Policy.limited(take allowed: List<Range>, take excluded: List<Range>) -> Policy {
+  claim if succeeds {
+    result.allowed == old allowed and result.excluded == old excluded
+  }
+
+  claim if succeeds { result.prefix_count() <= 100_000 }
+
+  count = Family.all.sum(family => spans_left(allowed, excluded, family).sum(prefixes.count_in))
+  if count > max_prefixes { fail Refusal.too_many_prefixes }
+  policy = Policy(allowed, excluded)
+  if policy.prefix_count() != count { panic("the prefixes were miscounted") }
+  policy
+}
+
 // Returns a policy that reaches the same addresses as `Policy(allowed, excluded)`, but keeps only
 // the ranges that are left. So a large group isn't copied into every policy that names it.
 pub fn Policy.reduced(allowed: [Range], excluded: [Range]) -> Policy {
-  claim every family: Family {
-    every address: U128 {
-      result.reaches(family, address)
-        == (is_listed(allowed, family, address) and not is_listed(excluded, family, address))
+  claim if succeeds {
+    every family: Family {
+      every address: U128 {
+        result.reaches(family, address)
+          == (is_listed(allowed, family, address) and not is_listed(excluded, family, address))
+      }
     }
   }
 
-  Policy(ranges_left(allowed, excluded, :ipv4) + ranges_left(allowed, excluded, :ipv6), [])
+  claim if succeeds { result.prefix_count() <= 100_000 }
+
+  Policy.limited(ranges_left(allowed, excluded, :ipv4) + ranges_left(allowed, excluded, :ipv6), [])
 }
 
 fn ranges_left(allowed: [Range], excluded: [Range], family: Family) -> List<Range> {
@@ -67,8 +88,11 @@ fn ranges_left(allowed: [Range], excluded: [Range], family: Family) -> List<Rang
       == (is_listed(allowed, family, address) and not is_listed(excluded, family, address))
   }
 
-  left = spans.difference(spans_of(allowed, family), spans_of(excluded, family))
-  left.map(span => Range { family, span })
+  spans_left(allowed, excluded, family).map(span => Range { family, span })
+}
+
+fn spans_left(allowed: [Range], excluded: [Range], family: Family) -> List<Span> {
+  spans.difference(spans_of(allowed, family), spans_of(excluded, family))
 }
 
 // A policy keeps no spare room, or what fitted in memory when it was set might not fit at startup.

@@ -52,6 +52,7 @@ pub fn smallest_cover(allowed: [Span], excluded: [Span]) -> List<Prefix> {
 
   reachable = spans.difference(allowed, excluded)
   var prefixes = List<Prefix>()
+  prefixes.reserve(reachable.sum(count_in))
   for at, span in reachable {
     // The prefixes so far cover just the spans so far.
     invariant every address: U128 { covers(prefixes, address) == is_in(reachable[..at], address) }
@@ -72,6 +73,16 @@ pub fn smallest_cover(allowed: [Span], excluded: [Span]) -> List<Prefix> {
   }
 
   prefixes
+}
+
+// Returns how many prefixes a span comes to, without building them. They widen up to the roundest
+// address in it and narrow after that, so each side has one for each set bit of its size.
+pub fn count_in(span: Span) -> Int {
+  bits = span.first.bit_xor(span.last).bit_width()
+  if min(alignment(span.first), span.last.bit_not().trailing_zeros()) >= bits { return 1 }
+  roundest = span.last.bit_and(host_mask(bits - 1).bit_not())
+  roundest.wrapping_sub(span.first).count_ones()
+    + span.last.wrapping_sub(roundest).wrapping_add(one).count_ones()
 }
 
 // Covers a span from its start, taking the widest prefix that fits each time.

@@ -23,6 +23,27 @@ test "the whole address space is one prefix, and 254 without its ends" {
   expect smallest_cover([everything], ends).size == 254
 }
 
+test "a span's prefixes are counted without building them" (a: U128, b: U128, bits: HostBits) {
+  // The second span's ends share their leading bits, and the others have a round end.
+  mask = host_mask(bits)
+  near = a.bit_xor(b.bit_and(mask))
+  for (x, y) in [(a, b), (a, near), (a.bit_and(mask.bit_not()), near), (near, a.bit_or(mask))] {
+    drawn = if x < y { Span { first: x, last: y } } else { Span { first: y, last: x } }
+    expect count_in(drawn) == split(drawn).size
+  }
+}
+
+test "every span of the lowest or highest addresses is counted right" {
+  expect count_in(everything) == 1
+  for last in 0..64 {
+    for first in 0..=last {
+      low = span(u64(first), u64(last))
+      high = Span { first: low.last.bit_not(), last: low.first.bit_not() }
+      expect count_in(low) == split(low).size and count_in(high) == split(high).size
+    }
+  }
+}
+
 // The model marks each of 64 addresses, and halves a block until all of it is marked, or none.
 fn model(is_marked: [Bool], start: Size, bits: HostBits) -> List<(Size, HostBits)> {
   block = is_marked[start..start + (1 << bits)]
