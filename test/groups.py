@@ -4,12 +4,7 @@ import re
 import time
 from concurrent.futures import ThreadPoolExecutor
 
-from harness import Operator, Peer, ask_all, running, wide_ranges
-
-
-def hosts(network, count):
-    """Returns addresses in 10.NETWORK.0.0/16, none of them next to another."""
-    return [f"10.{network}.{i >> 7}.{i % 128 * 2}" for i in range(count)]
+from harness import Operator, Peer, ask_all, hosts, running, wide_ranges
 
 
 def set_policies(count, items):

@@ -103,6 +103,11 @@ def fill_memory(operator, ranges):
     return count
 
 
+def hosts(network, count):
+    """Returns addresses in 10.NETWORK.0.0/16, none of them next to another."""
+    return [f"10.{network}.{i >> 7}.{i % 128 * 2}" for i in range(count)]
+
+
 def wide_ranges(network, count):
     """Returns ranges that come to 190 prefixes each."""
     return " ".join(f"{network}:{i}::1-{network}:{i}:ffff:ffff:ffff:ffff:ffff:fffe" for i in range(count))
