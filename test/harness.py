@@ -37,8 +37,12 @@ def running(data, **settings):
 
 
 class Client:
-    def __init__(self, port, login):
-        self.socket = socket.create_connection(("127.0.0.1", port), timeout=60)
+    def __init__(self, port, login, receive_buffer=None):
+        self.socket = socket.socket()
+        self.socket.settimeout(60)
+        if receive_buffer:
+            self.socket.setsockopt(socket.SOL_SOCKET, socket.SO_RCVBUF, receive_buffer)
+        self.socket.connect(("127.0.0.1", port))
         self.lines = self.socket.makefile()
         self.send(f"login {login}")
 
@@ -47,8 +51,8 @@ class Client:
 
 
 class Operator(Client):
-    def __init__(self):
-        super().__init__(OPERATOR_PORT, OPERATOR_TOKEN)
+    def __init__(self, receive_buffer=None):
+        super().__init__(OPERATOR_PORT, OPERATOR_TOKEN, receive_buffer)
         assert self.lines.readline() == "ok\n"
 
     def ask(self, line):
