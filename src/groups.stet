@@ -160,12 +160,13 @@ pub fn Groups.items(self, name: Name) -> Frozen<Items> {
   @members.get(name) else fail Refusal.no_such_group
 }
 
-pub fn Groups.names(self) -> List<Name> { @members.all().keys() }
+pub fn Groups.each_group<E>(self, visit: fn(Name) fails E) {
+  for row in @members.all() { visit(row.key()) }
+}
 
-// Returns the groups that name this one directly, in order.
-pub fn Groups.naming(self, name: Name) -> List<Name> {
-  if not @members.has(name) { fail Refusal.no_such_group }
-  @direct_users(name)
+// Visits the groups that name this one directly, in order.
+pub fn Groups.each_naming<E>(self, name: Name, visit: fn(Name) fails E) {
+  for row in @members.all_with_key(it => it.group, name) { visit(row.key()) }
 }
 
 fn Groups.direct_users(self, name: Name) -> List<Name> {

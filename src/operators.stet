@@ -14,8 +14,9 @@ import ./commands { Command }
 import ./items { are_ranges, Definition, Item, Items, plain_ranges }
 import ./names { Name }
 import ./policies { Policy }
-import ./ranges { Family, Range }
+import ./ranges { Range }
 import ./refusal { OverLimit, Refusal }
+import ./replies { Reply }
 import ./state { database, NoRoom, Peer, State, Touched }
 import ./tokens
 
@@ -60,7 +61,7 @@ fn answer_commands(edit connection: listener.Connection) {
     connection.flush()
     connection.mark_idle()
     line = connection.read_line(max_line_size)
-    words = run(commands.parse(line)) catch failure {
+    reply = run(commands.parse(line)) catch failure {
       connection.send(match failure {
         Refusal(refusal) => refusal.line()
         OverLimit(over) => over.line()
@@ -71,12 +72,11 @@ fn answer_commands(edit connection: listener.Connection) {
       continue
     }
 
-    connection.send("{(["ok"] + words).join(" ")}\n")
+    reply.send(edit connection)
   }
 }
 
-// Returns the words that follow `ok` in the reply.
-fn run(command: Command) -> List<Text> {
+fn run(command: Command) -> Reply {
   // A change is only confirmed once the store has said that it's on disk.
   claim if succeeds and not is_query(command) { saved_state.Database.change returned _ }
 
@@ -133,31 +133,30 @@ fn run(command: Command) -> List<Text> {
       }
 
       log_policy_change(name, policy, touched)
-      ["{touched.size}"]
+      :words(["{touched.size}"])
     }
     :get_policy(name) => {
       definition = database.state().definition(name)
-      ["allow"]
-        + definition.allowed.list.map(Item.notation)
-        + ["exclude"]
-        + definition.excluded.list.map(Item.notation)
+      :words(
+        ["allow"]
+          + definition.allowed.list.map(Item.notation)
+          + ["exclude"]
+          + definition.excluded.list.map(Item.notation)
+      )
     }
-    :get_prefixes(name) => {
-      policy = database.state().policy(name)
-      Family.all.flat_map(family => policy.prefixes(family).map(prefix => family.cidr(prefix)))
-    }
+    :get_prefixes(name) => :prefixes(database.state().policy(name))
     :remove_policy(name) => {
       save(command, state => state.remove_policy(name))
       logging.info("policy removed", [("policy", "{name}")])
-      []
+      :words([])
     }
-    :list_policies => database.state().policy_names().map(name => "{name}")
+    :list_policies => :policies(database.state())
     :add_peer(name, policy) => {
       token = tokens.generate()
       peer = Peer { policy, token_hash: tokens.hash(token) }
       save(command, state => state.add_peer(name, peer))
       logging.info("peer added", [("peer", "{name}"), ("policy", "{policy}")])
-      [token]
+      :words([token])
     }
     :move_peer(name, policy) => {
       touched = if save(command, state => state.move_peer(name, policy)) { 1 } else { 0 }
@@ -166,36 +165,36 @@ fn run(command: Command) -> List<Text> {
         ("policy", "{policy}"),
         ("touched", "{touched}"),
       ])
-      ["{touched}"]
+      :words(["{touched}"])
     }
     :rename_peer(name, new_name) => {
       save(command, state => state.rename_peer(name, new_name))
       logging.info("peer renamed", [("peer", "{name}"), ("to", "{new_name}")])
-      []
+      :words([])
     }
     :remove_peer(name) => {
       save(command, state => state.remove_peer(name))
       logging.info("peer removed", [("peer", "{name}")])
-      []
+      :words([])
     }
-    :list_peers => database.state().assignments().map(((name, policy)) => "{name}={policy}")
+    :list_peers => :peers(database.state())
     :set_group(name, list) => {
       touched = save_group(command, name, Frozen.of(Items(list)))
       log_group_change(name, touched)
-      ["{touched.peers.size}"]
+      :words(["{touched.peers.size}"])
     }
-    :get_group(name) => database.state().groups.items(name).list.map(Item.notation)
+    :get_group(name) => :words(database.state().groups.items(name).list.map(Item.notation))
     :get_uses(name) => {
       state = database.state()
-      state.groups.naming(name).map(group => "@{group}")
-        + state.policies_naming([name]).map(policy => "{policy}")
+      _ = state.groups.items(name)  // This refuses a group that doesn't exist.
+      :uses(state, name)
     }
     :remove_group(name) => {
       save(command, state => state.remove_group(name))
       logging.info("group removed", [("group", "{name}")])
-      []
+      :words([])
     }
-    :list_groups => database.state().groups.names().map(name => "{name}")
+    :list_groups => :groups(database.state())
   }
 }
 

@@ -150,7 +150,9 @@ pub fn State.policy(self, name: Name) -> Frozen<Policy> {
   @policies.get(name) else fail Refusal.no_such_policy
 }
 
-pub fn State.policy_names(self) -> List<Name> { @policies.all().keys() }
+pub fn State.each_policy<E>(self, visit: fn(Name) fails E) {
+  for row in @policies.all() { visit(row.key()) }
+}
 
 // Returns a policy as it was written.
 pub fn State.definition(self, name: Name) -> Frozen<Definition> {
@@ -329,8 +331,13 @@ fn memory_to_save(policy: Policy) -> Int {
   512 + 24 * policy.prefix_count() + 160 * policy.allowed.size
 }
 
+// Visits the policies that name the group directly, in order.
+pub fn State.each_policy_naming<E>(self, group: Name, visit: fn(Name) fails E) {
+  for row in @definitions.all_with_key(it => it.group, group) { visit(row.key()) }
+}
+
 // Returns the policies that name any of the groups directly, each once and in order.
-pub fn State.policies_naming(self, names: [Name]) -> List<Name> {
+fn State.policies_naming(self, names: [Name]) -> List<Name> {
   claim every policy: Name {
     result.has(policy) == any name in names { @names_group(policy, name) }
   }
@@ -414,9 +421,9 @@ spec fn State.keeps_other_sessions(self, before: State, token_hash: TokenHash?) 
   }
 }
 
-// Returns each peer's name, and its policy's.
-pub fn State.assignments(self) -> List<(Name, Name)> {
-  @peers.all().to_list().map(((name, peer)) => (name, peer.policy))
+// Visits each peer's name, and its policy's.
+pub fn State.each_peer<E>(self, visit: fn(Name, Name) fails E) {
+  for row in @peers.all() { visit(row.key(), row.value().policy) }
 }
 
 pub fn State.add_peer(edit self, name: Name, take peer: Peer) {
