@@ -1,9 +1,10 @@
 #!/usr/bin/env python3
 """Takes access away while the built daemon's memory is full."""
+import random
 import re
 import shutil
 
-from harness import Operator, Peer, ask_all, fill_memory, hosts, running
+from harness import Operator, Peer, ask_all, fill_memory, hosts, running, wide_ranges
 
 
 def expect_logged(operator, data, command, reply, entry, peers=()):
@@ -44,4 +45,59 @@ def check_many_peers():
                     peer.apply("change")
 
 
+def longest_ranges(count):
+    """Returns ranges in their longest notation, which come to 10 prefixes each."""
+    start = "fd01:1111:2222:3333:4444:5555"
+    return " ".join(f"{start}:{i:04x}:0001-{start}:{i:04x}:03ff" for i in range(count))
+
+
+def check_every_kind_of_edit(seed):
+    """However memory was filled, an edit that gives no more prefixes than before is made and logged."""
+    rng, data = random.Random(seed), f"drawn-{seed}"
+    roomy = "r" * 64
+
+    # Each has the name of a policy, and how to edit it to `count` ranges.
+    kinds = [
+        ("wide", 500, lambda count: f"set-policy wide allow {wide_ranges('fd00', count)}"),
+        ("longest", 10_000, lambda count: f"set-policy longest allow {longest_ranges(count)}"),
+        ("mixed", 9_999, lambda count: f"set-policy mixed allow @empty {' '.join(hosts(1, count))}"),
+        ("grouped", 500, lambda count: f"set-group inner {wide_ranges('fd00', count)}"),
+        ("small", 30, lambda count: f"set-policy small allow {' '.join(hosts(1, count))}"),
+    ]
+    with running(data, STET_MEMORY="64M"):
+        operator = Operator()
+        for command in ["set-group empty", "set-group inner", "set-policy grouped allow @inner",
+                        f"set-policy {roomy} allow", "set-policy last allow 10.0.0.0/24"]:
+            assert operator.ask(command) == "ok 0"
+        peers, counts = {}, {}
+        for policy, count, edit in kinds:
+            assert operator.ask(edit(count)) == "ok 0"
+            counts[policy] = count
+            peers[policy] = [f"{policy}-{i:056}" for i in range(rng.randrange(1, 3000))]
+            ask_all([f"add-peer {name} {policy}" for name in peers[policy]])
+        login = operator.add_peer("ada", "last")
+        fill_memory(operator, f"allow {' '.join(hosts(0, rng.randrange(100, 3000)))}")
+
+        # There are enough of these for the store to rewrite its file among them.
+        for _ in range(20):
+            for policy, _, edit in rng.sample(kinds, len(kinds)):
+                counts[policy] -= 1
+                entry = 'group set group="inner"' if policy == "grouped" else f'policy set policy="{policy}"'
+                touched = peers[policy]
+                expect_logged(operator, data, edit(counts[policy]), f"ok {len(touched)}", entry, touched)
+
+        fill_memory(operator, f"allow {' '.join(hosts(0, 20))}", "crumb")
+        command = "set-policy last allow 10.0.0.0/24 exclude 10.0.0.0/25"
+        expect_logged(operator, data, command, "ok 1", 'policy set policy="last"', ["ada"])
+        assert Peer(login).routes == {"10.0.0.128/25"}
+        expect_logged(operator, data, f"move-peer ada {roomy}", "ok 1", 'peer moved peer="ada"')
+        expect_logged(operator, data, "remove-peer ada", "ok", 'peer removed peer="ada"')
+
+        # An edit that needs more is still refused.
+        command = f"set-policy last allow {wide_ranges('fd00', 500)}"
+        expect_logged(operator, data, command, "error not-saved", 'command="set-policy last"')
+
+
 check_many_peers()
+for seed in range(2):
+    check_every_kind_of_edit(seed)

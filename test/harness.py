@@ -98,10 +98,10 @@ def ask_all(lines):
         return [reply for share in shares for reply in share]
 
 
-def fill_memory(operator, ranges):
+def fill_memory(operator, ranges, name="copy"):
     """Saves copies of a policy until one is refused. Returns how many were saved."""
     count = 0
-    while (reply := operator.ask(f"set-policy copy-{count} {ranges}")) == "ok 0":
+    while (reply := operator.ask(f"set-policy {name}-{count} {ranges}")) == "ok 0":
         count += 1
     assert reply == "error not-saved", reply
     return count
