@@ -10,6 +10,7 @@ import server/config
 import server/listener
 import server/rules
 import server/saved_state
+import ./audit
 import ./commands { Command }
 import ./items { are_ranges, Definition, Item, Items, plain_ranges }
 import ./names { Name }
@@ -132,8 +133,8 @@ fn run(command: Command) -> Reply {
         }
       }
 
-      log_policy_change(name, policy, touched)
-      :words(["{touched.size}"])
+      audit.log_policy_change(name, policy, touched)
+      :words(["{touched.peer_count()}"])
     }
     :get_policy(name) => {
       definition = database.state().definition(name)
@@ -180,8 +181,8 @@ fn run(command: Command) -> Reply {
     :list_peers => :peers(database.state())
     :set_group(name, list) => {
       touched = save_group(command, name, Frozen.of(Items(list)))
-      log_group_change(name, touched)
-      :words(["{touched.peers.size}"])
+      audit.log_group_change(name, touched)
+      :words(["{touched.peer_count()}"])
     }
     :get_group(name) => :words(database.state().groups.items(name).list.map(Item.notation))
     :get_uses(name) => {
@@ -202,37 +203,6 @@ spec fn is_query(command: Command) -> Bool {
   command is :get_policy(_) | :get_prefixes(_) | :list_policies | :list_peers
     or command is :get_group(_) | :get_uses(_) | :list_groups
 }
-
-fn log_policy_change(name: Name, policy: Policy, touched: [Name]) {
-  logging.info("policy set", [
-    ("policy", "{name}"),
-    ("prefixes", "{policy.prefix_count()}"),
-    ("touched", "{touched.size}"),
-  ])
-
-  for peers in log_fields(touched) {
-    logging.info("peers touched", [("policy", "{name}"), ("peers", "{peers}")])
-  }
-}
-
-fn log_group_change(name: Name, touched: Touched) {
-  logging.info("group set", [
-    ("group", "{name}"),
-    ("policies", "{touched.policies.size}"),
-    ("touched", "{touched.peers.size}"),
-  ])
-
-  for policies in log_fields(touched.policies) {
-    logging.info("policies touched", [("group", "{name}"), ("policies", "{policies}")])
-  }
-
-  for peers in log_fields(touched.peers) {
-    logging.info("peers touched", [("group", "{name}"), ("peers", "{peers}")])
-  }
-}
-
-// The log cuts a field short at 1,000 bytes, which 15 names never reach.
-fn log_fields(names: [Name]) -> List<Text> { names.chunks(15).map(chunk => chunk.join(" ")) }
 
 // A large policy takes a while, so it's worked out on another thread, where it holds up no peer.
 fn compute_policy(allowed: List<Range>, excluded: List<Range>) -> Frozen<Policy> {

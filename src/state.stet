@@ -21,9 +21,11 @@ pub PeerIndexes is store.Indexes<Name, Peer> {
   fn add_keys(edit self, _name: Name, peer: Peer) { @policy.add(peer.policy) }
 }
 
+type Peers = store.Table<Name, Peer, store.InMemory, PeerIndexes>
+
 pub type State {
   policies: store.Table<Name, Frozen<Policy>> = store.Table(max_rows: max_policies),
-  peers: store.Table<Name, Peer, store.InMemory, PeerIndexes> = store.Table(max_rows: max_peers),
+  peers: Peers = store.Table(max_rows: max_peers),
   pub readonly groups: Groups = Groups(),
 
   // The policies that name groups, as they were written. Their rows in `policies` have what they
@@ -128,6 +130,24 @@ spec fn State.reaches_same(self, other: State, peer: Name) -> Bool {
   }
 }
 
+// The policies whose prefixes an edit changed, and so their peers. A list of those might not fit in
+// memory, so they're read from a snapshot of all the peers, which copies nothing.
+pub type Touched { pub readonly policies: List<Name>, peers: Peers }
+
+spec fn Touched.count_of_peer(self, name: Name) -> Int {
+  if @peers.row(name) is some(peer) { @policies.count_of(peer.policy) } else { 0 }
+}
+
+pub fn Touched.peer_count(self) -> Int {
+  @policies.sum(policy => @peers.count_by(it => it.policy, policy))
+}
+
+pub fn Touched.each_peer(self, visit: fn(Name)) {
+  for policy in @policies {
+    @peers.scan_ids_by(it => it.policy, policy, name => visit(name))
+  }
+}
+
 // ## Policies
 
 // Every peer, every group and every other policy is the same in both states.
@@ -165,7 +185,7 @@ pub fn State.definition(self, name: Name) -> Frozen<Definition> {
 }
 
 // Creates or replaces a policy. Returns the peers whose prefixes that changes.
-pub fn State.set_policy(edit self, name: Name, take policy: Frozen<Policy>) -> List<Name> {
+pub fn State.set_policy(edit self, name: Name, take policy: Frozen<Policy>) -> Touched {
   // The limit is README.md's, written out so that a slip in `max_policies` is noticed.
   claim fails == (not (old @policies).has(name) and (old @policies).size() >= 100_000)
   claim if fails { identical(self, old self) }
@@ -176,7 +196,7 @@ pub fn State.set_policy(edit self, name: Name, take policy: Frozen<Policy>) -> L
   // It reports each peer whose addresses changed, once, and no other.
   claim if succeeds {
     every peer: Name {
-      result.count_of(peer) == Int(not @reaches_same(old self, peer))
+      result.count_of_peer(peer) == Int(not @reaches_same(old self, peer))
     }
   }
 
@@ -188,16 +208,12 @@ pub fn State.set_policy(edit self, name: Name, take policy: Frozen<Policy>) -> L
 }
 
 // The same, for a policy that names groups.
-pub fn State.define_policy(
-  edit self,
-  name: Name,
-  take definition: Frozen<Definition>,
-) -> List<Name> {
+pub fn State.define_policy(edit self, name: Name, take definition: Frozen<Definition>) -> Touched {
   claim if fails { identical(self, old self) }
   claim if succeeds { identical(@definitions.row(name), some(old definition)) }
   claim if succeeds {
     every peer: Name {
-      result.count_of(peer) == Int(not @reaches_same(old self, peer))
+      result.count_of_peer(peer) == Int(not @reaches_same(old self, peer))
     }
   }
 
@@ -208,10 +224,10 @@ pub fn State.define_policy(
   touched
 }
 
-fn State.put_policy(edit self, name: Name, take policy: Frozen<Policy>) -> List<Name> {
+fn State.put_policy(edit self, name: Name, take policy: Frozen<Policy>) -> Touched {
   claim if succeeds {
     every peer: Name {
-      result.count_of(peer) == Int(not @reaches_same(old self, peer))
+      result.count_of_peer(peer) == Int(not @reaches_same(old self, peer))
     }
   }
 
@@ -219,7 +235,7 @@ fn State.put_policy(edit self, name: Name, take policy: Frozen<Policy>) -> List<
   if previous is none and @policies.size() >= max_policies { fail Refusal.full }
   is_same = previous is some(was) and was.has_same_prefixes(policy)
   @policies.put(name, policy)
-  if is_same { [] } else { @peers_with(name) }
+  Touched { policies: if is_same { [] } else { [name] }, peers: copy @peers }
 }
 
 pub fn State.remove_policy(edit self, name: Name) {
@@ -234,20 +250,9 @@ pub fn State.remove_policy(edit self, name: Name) {
   @definitions.remove(name)
 }
 
-fn State.peers_with(self, policy: Name) -> List<Name> {
-  claim every peer: Name {
-    result.count_of(peer) == Int(@peers.row(peer)?.policy == policy)
-  }
-
-  @peers.all_with_key(it => it.policy, policy).keys()
-}
-
 fn State.is_in_use(self, policy: Name) -> Bool { @peers.count_by(it => it.policy, policy) > 0 }
 
 // ## Groups
-
-// The policies and peers whose prefixes a group edit changed.
-pub data Touched { policies: List<Name> = [], peers: List<Name> = [] }
 
 spec fn Touched.is_difference(self, before: State, after: State) -> Bool {
   (every policy: Name {
@@ -258,7 +263,7 @@ spec fn Touched.is_difference(self, before: State, after: State) -> Bool {
     )
   })
     and every peer: Name {
-      @peers.count_of(peer) == Int(not after.reaches_same(before, peer))
+      @count_of_peer(peer) == Int(not after.reaches_same(before, peer))
     }
 }
 
@@ -286,7 +291,7 @@ pub fn State.set_group(edit self, name: Name, take items: Frozen<Items>, room: I
   claim every other: Name { @policies.has(other) == (old @policies).has(other) }
 
   dependents = @groups.set(name, items)
-  var touched = Touched {}, needed = 0
+  var touched = Touched { policies: [], peers: copy @peers }, needed = 0
   stale_policies = @policies_naming(dependents)
   spec edited = self
   proof if (old self).follows_groups() { others_stay_up_to_date(old self, self, dependents) }
@@ -319,7 +324,6 @@ pub fn State.set_group(edit self, name: Name, take items: Frozen<Items>, room: I
     if needed > room { fail NoRoom {} }
     @policies.put(stale, Frozen.of(policy))
     touched.policies.push(stale)
-    touched.peers.append(@peers_with(stale))
   }
 
   touched

@@ -1,0 +1,47 @@
+// Writes the log's lines about an edit that touches many policies or peers.
+import logging
+import ./names { Name }
+import ./policies { Policy }
+import ./state { Touched }
+
+// The log cuts a field short at 1,000 bytes, which this many names never reach.
+const names_per_line = 15
+
+pub fn log_policy_change(name: Name, policy: Policy, touched: Touched) {
+  logging.info("policy set", [
+    ("policy", "{name}"),
+    ("prefixes", "{policy.prefix_count()}"),
+    ("touched", "{touched.peer_count()}"),
+  ])
+
+  log_peers(("policy", "{name}"), touched)
+}
+
+pub fn log_group_change(name: Name, touched: Touched) {
+  logging.info("group set", [
+    ("group", "{name}"),
+    ("policies", "{touched.policies.size}"),
+    ("touched", "{touched.peer_count()}"),
+  ])
+
+  for names in touched.policies.chunks(names_per_line) {
+    logging.info("policies touched", [("group", "{name}"), ("policies", "{names.join(" ")}")])
+  }
+
+  log_peers(("group", "{name}"), touched)
+}
+
+fn log_peers(edited: (LogLine, LogLine), touched: Touched) {
+  var names = List<Name>()
+  touched.each_peer(name => {
+    names.push(name)
+    if names.size == names_per_line { flush_peers(edited, edit names) }
+  })
+
+  if not names.is_empty() { flush_peers(edited, edit names) }
+}
+
+fn flush_peers(edited: (LogLine, LogLine), edit names: List<Name>) {
+  logging.info("peers touched", [edited, ("peers", "{names.join(" ")}")])
+  names.clear()
+}
