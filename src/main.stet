@@ -10,6 +10,7 @@ import server/auth_throttle
 import server/config
 import server/listener
 import server/saved_state
+import ./actions
 import ./operators
 import ./peers
 import ./refusal { Refusal }
@@ -23,11 +24,11 @@ data Options is cli.Cli {
 }
 
 // Only a connection that gave an operator's token runs a command, or changes what's saved.
-claim before operators.run inside operators.handle_connection {
+claim before actions.run inside operators.handle_connection {
   auth_throttle.verify_token_text returned :valid(_)
 }
 
-claim never uses saved_state.Database.change except [operators.run]
+claim never uses saved_state.Database.change except [actions.run]
 claim never uses saved_state.Database.write
 
 // There's no way to send an update but the one that's proved in peers.stet.
