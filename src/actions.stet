@@ -1,10 +1,6 @@
 // Carries out an operator's command. A change only succeeds once it's safely on disk.
-import cores
 import error
 import logging
-import runtime
-import system
-import tasks
 import server/rules
 import server/saved_state
 import ./audit
@@ -12,13 +8,16 @@ import ./commands { Command }
 import ./items { are_ranges, Definition, Item, Items, plain_ranges }
 import ./names { Name }
 import ./policies { Policy }
-import ./ranges { Range }
-import ./refusal { Refusal }
+import ./refusal
 import ./replies { Reply }
 import ./state { database, NoRoom, Peer, State, Touched }
 import ./tokens
 
-pub fn run(command: Command) -> Reply {
+// An edit that wasn't made, for lack of memory.
+pub data Unfit { command: Text, reason: LogLine }
+
+// An edit's results may take `room` bytes beside the old ones, until they're saved.
+pub fn run(command: Command, room: Int) -> Reply {
   // A change is only confirmed once the store has said that it's on disk.
   claim if succeeds and not is_query(command) { saved_state.Database.change returned _ }
 
@@ -62,15 +61,15 @@ pub fn run(command: Command) -> Reply {
     :set_policy(name, allowed, excluded) => {
       (touched, policy) = match (plain_ranges(allowed), plain_ranges(excluded)) {
         (some(allowed_ranges), some(excluded_ranges)) => {
-          plain = compute_policy(allowed_ranges, excluded_ranges)
+          plain = Frozen.of(Policy.limited(allowed_ranges, excluded_ranges))
           prove are_ranges(allowed, plain.allowed) and are_ranges(excluded, plain.excluded)
-          (save(command, state => state.set_policy(name, plain)), plain)
+          save_policy(command, name, room, state => state.set_policy(name, plain))
         }
 
         // This one is worked out inside its change, where no group can be edited meanwhile.
         else => {
           definition = Frozen.of(Definition { allowed: Items(allowed), excluded: Items(excluded) })
-          save(command, state => (state.define_policy(name, definition), state.policy(name)))
+          save_policy(command, name, room, state => state.define_policy(name, definition))
         }
       }
 
@@ -88,7 +87,7 @@ pub fn run(command: Command) -> Reply {
     }
     :get_prefixes(name) => :prefixes(database.state().policy(name))
     :remove_policy(name) => {
-      save(command, state => state.remove_policy(name))
+      save(command, (state, _) => state.remove_policy(name))
       logging.info("policy removed", [("policy", "{name}")])
       :words([])
     }
@@ -96,12 +95,17 @@ pub fn run(command: Command) -> Reply {
     :add_peer(name, policy) => {
       token = tokens.generate()
       peer = Peer { policy, token_hash: tokens.hash(token) }
-      save(command, state => state.add_peer(name, peer))
+      save(command, (state, _) => state.add_peer(name, peer))
       logging.info("peer added", [("peer", "{name}"), ("policy", "{policy}")])
       :words([token])
     }
     :move_peer(name, policy) => {
-      touched = if save(command, state => state.move_peer(name, policy)) { 1 } else { 0 }
+      is_touched = save(command, (state, tx) => {
+        tx.allow_when_full()
+        state.move_peer(name, policy)
+      })
+
+      touched = if is_touched { 1 } else { 0 }
       logging.info("peer moved", [
         ("peer", "{name}"),
         ("policy", "{policy}"),
@@ -110,18 +114,24 @@ pub fn run(command: Command) -> Reply {
       :words(["{touched}"])
     }
     :rename_peer(name, new_name) => {
-      save(command, state => state.rename_peer(name, new_name))
+      save(command, (state, _) => state.rename_peer(name, new_name))
       logging.info("peer renamed", [("peer", "{name}"), ("to", "{new_name}")])
       :words([])
     }
     :remove_peer(name) => {
-      save(command, state => state.remove_peer(name))
+      save(command, (state, _) => state.remove_peer(name))
       logging.info("peer removed", [("peer", "{name}")])
       :words([])
     }
     :list_peers => :peers(database.state())
     :set_group(name, list) => {
-      touched = save_group(command, name, Frozen.of(Items(list)))
+      items = Frozen.of(Items(list))
+      touched = save(command, (state, tx) => {
+        found = state.set_group(name, items, room)
+        if found.adds_no_prefixes() { tx.allow_when_full() }
+        found
+      })
+
       audit.log_group_change(name, touched)
       :words(["{touched.peer_count()}"])
     }
@@ -132,7 +142,7 @@ pub fn run(command: Command) -> Reply {
       :uses(state, name)
     }
     :remove_group(name) => {
-      save(command, state => state.remove_group(name))
+      save(command, (state, _) => state.remove_group(name))
       logging.info("group removed", [("group", "{name}")])
       :words([])
     }
@@ -145,52 +155,36 @@ spec fn is_query(command: Command) -> Bool {
     or command is :get_group(_) | :get_uses(_) | :list_groups
 }
 
-// A large policy takes a while, so it's worked out on another thread, where it holds up no peer.
-fn compute_policy(allowed: List<Range>, excluded: List<Range>) -> Frozen<Policy> {
-  claim if succeeds { result.allowed == allowed and result.excluded == excluded }
-
-  cores.compute(() => Frozen.of(Policy.limited(allowed, excluded))) else fail Refusal.try_later
+fn save_policy<E: Copy + Owned>(
+  command: Command,
+  name: Name,
+  room: Int,
+  set: pure fn(edit State) -> Touched fails E uses nothing,
+) -> (Touched, Frozen<Policy>) {
+  save(command, (state, tx) => {
+    touched = set(edit state)
+    policy = state.policy(name)
+    if policy.memory_to_save() > room { fail NoRoom {} }
+    if touched.adds_no_prefixes() { tx.allow_when_full() }
+    (touched, policy)
+  })
 }
 
 // Runs `apply` on a draft of the State, and waits until its edits are on disk.
 fn save<T: Copy + Owned, E: Copy + Owned>(
   command: Command,
-  apply: pure fn(edit State) -> T fails E uses nothing,
+  apply: pure fn(edit State, edit saved_state.Tx) -> T fails E | NoRoom uses nothing,
 ) -> T {
-  database.change(rules.no_caller(), (state, _) => apply(edit state)) catch error.Error(failure) {
-    fail log_unsaved(command, "{failure}", had_no_effect: failure.had_no_effect())
+  database.change(rules.no_caller(), (state, tx) => {
+    apply(edit state, edit tx) catch NoRoom(_) {
+      fail Unfit { command: command.summary(), reason: "its results don't fit in memory" }
+    }
+  }) catch error.Error(failure) {
+    if failure.cause is :no_memory and failure.had_no_effect() {
+      fail Unfit { command: command.summary(), reason: "{failure}" }
+    }
+
+    audit.log_unsaved(command.summary(), "{failure}")
+    fail refusal.unsaved(failure.had_no_effect())
   }
-}
-
-// A group edit may need any amount of memory, so it isn't held to the connection's limit. If it
-// doesn't fit in the daemon's, only the edit is stopped.
-fn save_group(command: Command, name: Name, items: Frozen<Items>) -> Touched {
-  claim before State.set_group(_, saved_name, saved, _) {
-    saved_name == name and saved.list == items.list
-  }
-
-  room = spare_memory()
-  tasks.isolated(
-    tasks.Limits { memory: system.no_limit },
-    count_nested: false,
-    () => save(command, state => state.set_group(name, items, room)) catch NoRoom(_) {
-      fail log_unsaved(command, "its results don't fit in memory", had_no_effect: true)
-    },
-  ) catch tasks.StopReport(stop) {
-    fail log_unsaved(command, "{stop}", had_no_effect: not stop.had_side_effect)
-  }
-}
-
-// Once three quarters of memory is in use, the store refuses a change, and other connections begin
-// to be reset. There's always a little spare, so that an edit which frees memory can be worked out.
-fn spare_memory() -> Int {
-  limit = runtime.read(:memory_limit) else return system.no_limit
-  used = runtime.read(:memory_long_lived) else return system.no_limit
-  max(limit / 4 * 3 - used, limit / 32)
-}
-
-// Returns what the operator is told.
-fn log_unsaved(command: Command, reason: LogLine, had_no_effect: Bool) -> Refusal {
-  logging.error("can't save a change", [("command", "{command.summary()}"), ("reason", reason)])
-  if had_no_effect { :not_saved } else { :maybe_saved }
 }

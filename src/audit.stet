@@ -1,4 +1,4 @@
-// Writes the log's lines about an edit that touches many policies or peers.
+// Writes the log's lines about an edit that touches many policies or peers, or isn't confirmed.
 import logging
 import ./names { Name }
 import ./policies { Policy }
@@ -6,6 +6,32 @@ import ./state { Touched }
 
 // The log cuts a field short at 1,000 bytes, which this many names never reach.
 const names_per_line = 15
+
+// Adds the operator's name to each line.
+pub fn naming(operator: Str) -> logging.ExtraFields {
+  logging.ExtraFields { fields: [("operator", "{operator}")] }
+}
+
+pub fn log_unsaved(command: Str, reason: LogLine) {
+  logging.error("can't save a change", [("command", "{command}"), ("reason", reason)])
+}
+
+unique type PendingEdit { operator: Text, command: Text } cleanup log_stopped(operator, command)
+
+// If the task is stopped during `make_edit`, that may be between the save and its lines, so this
+// logs the command. Don't call it under a `with Log`, where the runtime may skip the cleanup.
+pub fn log_if_stopped<T: Owned>(operator: Str, command: Str, make_edit: fn() -> T) -> T {
+  pending = PendingEdit { operator, command }
+  outcome = make_edit()
+  pending.cancel_cleanup()
+  outcome
+}
+
+fn log_stopped(operator: Str, command: Str) {
+  with Log = naming(operator) {
+    log_unsaved(command, "it was stopped, and may have been saved")
+  }
+}
 
 pub fn log_policy_change(name: Name, policy: Policy, touched: Touched) {
   logging.info("policy set", [

@@ -9,8 +9,10 @@ import tasks
 import server/auth_throttle
 import server/config
 import server/listener
+import server/mailbox
 import server/saved_state
 import ./actions
+import ./editor
 import ./operators
 import ./peers
 import ./refusal { Refusal }
@@ -24,10 +26,12 @@ data Options is cli.Cli {
 }
 
 // Only a connection that gave an operator's token runs a command, or changes what's saved.
-claim before actions.run inside operators.handle_connection {
+claim before editor.answer inside operators.handle_connection {
   auth_throttle.verify_token_text returned :valid(_)
 }
 
+claim never uses mailbox.call except [editor.answer]
+claim never uses actions.run except [editor.answer, editor.serve]
 claim never uses saved_state.Database.change except [actions.run]
 claim never uses saved_state.Database.write
 
@@ -51,7 +55,9 @@ fn main() {
     database.upkeep().run(() => {
       _ = tasks.all(
         () => serve_peers(options.peers),
-        () => serve_operators(options.operators, tokens),
+        () => with editor.Editor = mailbox.new() {
+          tasks.cancel_when(() => serve_operators(options.operators, tokens), editor.serve)
+        },
       )
     })
   }

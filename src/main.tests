@@ -1,4 +1,5 @@
 // These tests run the real main on a simulated network, disk and clock.
+import runtime
 import tasks
 import server/scenarios {
   checkpoint, close, connect_to, count_writes_containing, kill, power_loss, start, send_sigterm,
@@ -1096,6 +1097,68 @@ test "a renamed peer's connections count toward its own 16, and not those of its
 
     expect write_bytes("ada", "", 100ms).is_closed()
     for oldest in ["ada-0", "zoe-0"] { expect not write_bytes(oldest, "", 100ms).is_closed() }
+  })
+}
+
+// ## When memory is short
+
+test "with memory full, an edit that adds data is refused, and one that takes access away is made" {
+  with_server(() => {
+    _ = join_through_groups()
+    runtime.simulate_memory_shortage(true)
+    since = checkpoint()
+    expect command("set-policy new allow{" ::1".repeat(1_000)}") == "error not-saved"
+    expect since.log_lines().count(line => line.contains(`command="set-policy new"`)) == 1
+
+    expect_replies([
+      ("set-group inner ::2", "ok 2"),
+      ("set-policy lab allow @inner exclude ::2", "ok 1"),
+      ("set-policy lab allow ::1/127", "error bad-range"),
+      ("set-group inner{" ::1".repeat(10_001)}", "error too-many-ranges @inner"),
+      ("list-policies", "ok lab office"),
+    ])
+    expect since.was_logged(`peers touched group="inner" peers="ada bo" operator="ann"`)
+    expect since.was_logged(`peers touched policy="lab" peers="ada" operator="ann"`)
+  })
+}
+
+test "with memory full, two operators who edit at once get what they would if one had gone first" {
+  with_server(() => {
+    _ = join_through_groups()
+    runtime.simulate_memory_shortage(true)
+    (first_reply, second_reply) = race("set-group inner ::2", "set-policy office allow ::1")
+    outcome = "{first_reply}, {second_reply}, {command("get-prefixes office")}"
+    expect outcome == "ok 2, ok 1, ok ::1/128" or outcome == "ok 1, ok 0, ok ::1/128"
+  })
+}
+
+test "with memory full, an edit that's saved is logged even if its operator or the daemon leaves" {
+  with_server(() => {
+    _ = join_through_groups()
+    runtime.simulate_memory_shortage(true)
+    since = checkpoint()
+    set_disk_fault(:slow(5s))
+    expect command("set-policy lab allow") == ""
+    if each(true, false) { close("operator") }
+    send_sigterm()
+
+    set_disk_fault(:ok)
+    start([])
+    log_in("operator")
+    expect command("get-prefixes lab") == "ok"
+    names = ["policy", "lab", `operator="ann"`]
+    expect since.log_lines().any(logged => names.all(name => logged.contains(name)))
+  })
+}
+
+test "a command may take up to 1 MiB, wherever its words and its line ending fall" {
+  with_server(() => {
+    size = each(8_191, 8_192, 8_193, 8_200, 16_384, 1 << 20, (1 << 20) + 1)
+    line = "allow 10.0.0.0/8".pad_start(size - "set-policy lab".size)
+    reply = send("operator", "set-policy lab{line}{each("\n", "\r\n")}")
+    expect reply == if size <= 1 << 20 { "ok 0\n" } else { "error too-long\n" }
+    log_in("operator")
+    expect (command("get-prefixes lab") == "ok 10.0.0.0/8") == (size <= 1 << 20)
   })
 }
 

@@ -1,15 +1,13 @@
 // Handles an operator's connection.
-import logging
 import tasks
 import server/auth_throttle
 import server/config
 import server/listener
-import ./actions
-import ./commands
-import ./refusal { OverLimit, Refusal }
+import ./editor
+import ./lines
+import ./refusal { Refusal }
 
 const max_login_size = 1_024
-const max_line_size = 1 << 20  // This fits a policy's 10,000 ranges, at their longest.
 const login_timeout = 10s
 const idle_timeout = 10m
 
@@ -29,37 +27,32 @@ pub fn handle_connection(edit connection: listener.Connection, operators: config
     :valid(operator) => {
       connection.send("ok\n")
       connection.idle_timeout = idle_timeout
-      with Log = logging.ExtraFields { fields: [("operator", "{operator}")] } {
-        answer_commands(edit connection)
-      }
+      answer_commands(edit connection, operator)
     }
     :invalid => connection.send(Refusal.denied.line())
     :try_later => connection.send(Refusal.try_later.line())
   }
 }
 
-fn answer_commands(edit connection: listener.Connection) {
+fn answer_commands(edit connection: listener.Connection, operator: Str) {
   // No reply is held back while a later command runs, since a crash would lose it, and it may be
   // the only copy of a token.
-  claim before actions.run {
+  claim before editor.answer {
     after listener.Connection.send returned _ { listener.Connection.flush returned _ }
   }
 
   loop {
     connection.flush()
     connection.mark_idle()
-    line = connection.read_line(max_line_size)
-    reply = actions.run(commands.parse(line)) catch failure {
-      connection.send(match failure {
-        Refusal(refusal) => refusal.line()
-        OverLimit(over) => over.line()
-      })
+    match editor.answer(editor.Request { operator, line: lines.read(edit connection) }) {
+      :ok(reply) => reply.send(edit connection)
+      :over_limit(over) => connection.send(over.line())
+      :refused(refusal) => {
+        connection.send(refusal.line())
 
-      // The client may be speaking another protocol, so its later lines mustn't run as commands.
-      if failure is Refusal(:unknown_command) { return }
-      continue
+        // The client may be speaking another protocol, so its later lines mustn't run as commands.
+        if refusal is :unknown_command { return }
+      }
     }
-
-    reply.send(edit connection)
   }
 }

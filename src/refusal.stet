@@ -24,6 +24,10 @@ pub table Refusal   | word: Str {
 
 pub fn Refusal.line(self) -> Text { "error {@word}\n" }
 
+pub fn unsaved(had_no_effect: Bool) -> Refusal {
+  if had_no_effect { :not_saved } else { :maybe_saved }
+}
+
 // A group edit would take `culprit` over a limit. That's a policy's name, or `@` and a group's.
 pub data OverLimit { refusal: Refusal, culprit: Text }
 

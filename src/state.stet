@@ -21,11 +21,9 @@ pub PeerIndexes is store.Indexes<Name, Peer> {
   fn add_keys(edit self, _name: Name, peer: Peer) { @policy.add(peer.policy) }
 }
 
-type Peers = store.Table<Name, Peer, store.InMemory, PeerIndexes>
-
 pub type State {
   policies: store.Table<Name, Frozen<Policy>> = store.Table(max_rows: max_policies),
-  peers: Peers = store.Table(max_rows: max_peers),
+  peers: store.Table<Name, Peer, store.InMemory, PeerIndexes> = store.Table(max_rows: max_peers),
   pub readonly groups: Groups = Groups(),
 
   // The policies that name groups, as they were written. Their rows in `policies` have what they
@@ -132,7 +130,11 @@ spec fn State.reaches_same(self, other: State, peer: Name) -> Bool {
 
 // The policies whose prefixes an edit changed, and so their peers. A list of those might not fit in
 // memory, so they're read from a snapshot of all the peers, which copies nothing.
-pub type Touched { pub readonly policies: List<Name>, peers: Peers }
+pub type Touched {
+  pub readonly policies: List<Name>,
+  peers: store.Table<Name, Peer, store.InMemory, PeerIndexes>,
+  prefixes_added: Int = 0,  // less those that were removed
+}
 
 spec fn Touched.count_of_peer(self, name: Name) -> Int {
   if @peers.row(name) is some(peer) { @policies.count_of(peer.policy) } else { 0 }
@@ -141,6 +143,10 @@ spec fn Touched.count_of_peer(self, name: Name) -> Int {
 pub fn Touched.peer_count(self) -> Int {
   @policies.sum(policy => @peers.count_by(it => it.policy, policy))
 }
+
+// Whether the edit changed some peers' routes, and its results are no larger than what they
+// replaced.
+pub fn Touched.adds_no_prefixes(self) -> Bool { @prefixes_added <= 0 and @peer_count() > 0 }
 
 pub fn Touched.each_peer(self, visit: fn(Name)) {
   for policy in @policies {
@@ -234,8 +240,9 @@ fn State.put_policy(edit self, name: Name, take policy: Frozen<Policy>) -> Touch
   previous = @policies.get(name)
   if previous is none and @policies.size() >= max_policies { fail Refusal.full }
   is_same = previous is some(was) and was.has_same_prefixes(policy)
+  prefixes_added = policy.prefix_count() - (previous?.prefix_count() else 0)
   @policies.put(name, policy)
-  Touched { policies: if is_same { [] } else { [name] }, peers: copy @peers }
+  Touched { policies: if is_same { [] } else { [name] }, peers: copy @peers, prefixes_added }
 }
 
 pub fn State.remove_policy(edit self, name: Name) {
@@ -320,19 +327,14 @@ pub fn State.set_group(edit self, name: Name, take items: Frozen<Items>, room: I
     previous = @policy(stale)
     proof groups.gives_equivalent(@groups, definition, policy, previous)
     if policy.has_same_prefixes(previous) { continue }
-    needed += memory_to_save(policy)
+    needed += policy.memory_to_save()
     if needed > room { fail NoRoom {} }
+    touched.prefixes_added += policy.prefix_count() - previous.prefix_count()
     @policies.put(stale, Frozen.of(policy))
     touched.policies.push(stale)
   }
 
   touched
-}
-
-// This is an estimate. A prefix takes 24 bytes. A range takes 40, and up to 60 in each of the two
-// copies that the store makes of a change while it saves it.
-fn memory_to_save(policy: Policy) -> Int {
-  512 + 24 * policy.prefix_count() + 160 * policy.allowed.size
 }
 
 // Visits the policies that name the group directly, in order.

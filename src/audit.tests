@@ -1,0 +1,26 @@
+import sim
+import system
+import tasks
+
+shared type Recorder { lines: List<Text> = [] }
+
+Recorder is Log {
+  forward is_enabled
+  fn line(edit self, line: LogLine) { @lines.push("{line}") }
+  fn record(edit self, record: system.LogRecord) { @lines.push("{record}") }
+}
+
+test "an edit that's stopped is logged with its operator, and one that ends isn't"
+    with Log = Recorder {} {
+  sim.allow_panics(1)
+  is_stopped = each(true, false)
+  tasks.isolated(() => log_if_stopped("ann", "set-policy lab", () => {
+    with Log = naming("ann") {
+      if is_stopped { panic("this stands for any stop") }
+    }
+  })) catch _ {}
+
+  expect Log.lines.count(
+    line => line.contains(`command="set-policy lab"`) and line.contains(`operator="ann"`)
+  ) == Int(is_stopped)
+}

@@ -1,0 +1,79 @@
+// Chooses which task runs a command.
+//
+// A connection usually makes its own edits, so that they share syncs, a shutdown can stop a long
+// one, and a panic ends only that edit. But when memory is short, the runtime may stop a connection
+// at any point. So edits then go, one at a time, to the editor, which is one of main's tasks.
+// Nothing stops that, so it has to check for room itself, and a panic there ends the daemon.
+import system
+import tasks
+import server/mailbox
+import ./actions { Unfit }
+import ./audit
+import ./commands { Command }
+import ./lines { Line }
+import ./memory
+import ./refusal { OverLimit, Refusal }
+import ./replies { Reply }
+
+pub data Request { operator: Text, line: Line }
+
+pub type Answer = ok(Reply) | refused(Refusal) | over_limit(OverLimit)
+
+pub shared port Editor = mailbox.Mailbox<Request, Answer>
+
+pub fn answer(request: Request) -> Answer {
+  if request.line.is_query() or not memory.is_short() {
+    if try_on_connection(request) is some(given) { return given }
+  }
+
+  mailbox.call(Editor, request) catch failure { :refused(refusal.unsaved(failure.had_no_effect())) }
+}
+
+// Returns none if nothing was done, for lack of memory. A group edit may need any amount, so it
+// isn't held to the connection's limit.
+fn try_on_connection(request: Request) -> Answer? {
+  outcome = tasks.isolated(
+    tasks.Limits { memory: system.no_limit },
+    count_nested: false,
+    () => attempt(request),
+  ) catch stop {
+    if stop.reason is :memory and not stop.had_side_effect { return none }
+    return :refused(refusal.unsaved(not stop.had_side_effect))
+  }
+
+  if outcome is :answered(given) { given } else { none }
+}
+
+// Runs the editor until it's canceled.
+pub fn serve() { mailbox.serve(Editor, request => answer_as_editor(request)) }
+
+fn answer_as_editor(request: Request) -> Answer {
+  if request.line.memory_to_parse() > memory.room() { return :refused(:not_saved) }
+  match attempt(request) {
+    :answered(given) => given
+    :unfit(unfit) => {
+      with Log = audit.naming(request.operator) { audit.log_unsaved(unfit.command, unfit.reason) }
+      :refused(:not_saved)
+    }
+  }
+}
+
+type Outcome = answered(Answer) | unfit(Unfit)
+
+fn attempt(request: Request) -> Outcome {
+  command = commands.parse(request.line.bytes()) catch fault { return :answered(:refused(fault)) }
+  if request.line.is_query() { return run(request.operator, command) }
+  audit.log_if_stopped(request.operator, command.summary(), () => run(request.operator, command))
+}
+
+fn run(operator: Str, command: Command) -> Outcome {
+  with Log = audit.naming(operator) {
+    Outcome.answered(:ok(actions.run(command, memory.room()))) catch failure {
+      match failure {
+        Refusal(fault) => :answered(:refused(fault))
+        OverLimit(over) => :answered(:over_limit(over))
+        Unfit(unfit) => :unfit(unfit)
+      }
+    }
+  }
+}
