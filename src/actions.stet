@@ -5,7 +5,7 @@ import server/rules
 import server/saved_state
 import ./audit
 import ./commands { Command }
-import ./items { are_ranges, Definition, Item, Items, plain_ranges }
+import ./items { are_ranges, Definition, Items, plain_ranges }
 import ./names { Name }
 import ./policies { Policy }
 import ./refusal
@@ -76,15 +76,7 @@ pub fn run(command: Command, room: Int) -> Reply {
       audit.log_policy_change(name, policy, touched)
       :words(["{touched.peer_count()}"])
     }
-    :get_policy(name) => {
-      definition = database.state().definition(name)
-      :words(
-        ["allow"]
-          + definition.allowed.list.map(Item.notation)
-          + ["exclude"]
-          + definition.excluded.list.map(Item.notation)
-      )
-    }
+    :get_policy(name) => :definition(database.state().definition(name))
     :get_prefixes(name) => :prefixes(database.state().policy(name))
     :remove_policy(name) => {
       save(command, (state, _) => state.remove_policy(name))
@@ -135,7 +127,7 @@ pub fn run(command: Command, room: Int) -> Reply {
       audit.log_group_change(name, touched)
       :words(["{touched.peer_count()}"])
     }
-    :get_group(name) => :words(database.state().groups.items(name).list.map(Item.notation))
+    :get_group(name) => :items(database.state().groups.items(name))
     :get_uses(name) => {
       state = database.state()
       _ = state.groups.items(name)  // This refuses a group that doesn't exist.

@@ -1,6 +1,7 @@
 // What an operator is told about a command. A reply that grows with the saved data may not fit in
 // memory, so it holds a snapshot, which copies nothing, and its words are made as they're sent.
 import server/listener
+import ./items { Definition, Items }
 import ./names { Name }
 import ./policies { Policy }
 import ./ranges { Family }
@@ -11,6 +12,8 @@ const batch_size = 16 << 10
 // What follows `ok`.
 pub type Reply =
   | words(List<Text>)
+  | definition(Frozen<Definition>)
+  | items(Frozen<Items>)
   | prefixes(Frozen<Policy>)
   | policies(Frozen<State>)
   | peers(Frozen<State>)
@@ -34,6 +37,13 @@ pub fn Reply.send(self, edit connection: listener.Connection) {
 fn Reply.each_word<E>(self, visit: fn(Str) fails E) {
   match self {
     :words(words) => for word in words { visit(word) }
+    :definition(definition) => {
+      visit("allow")
+      for item in definition.allowed.list { visit(item.notation()) }
+      visit("exclude")
+      for item in definition.excluded.list { visit(item.notation()) }
+    }
+    :items(items) => for item in items.list { visit(item.notation()) }
     :prefixes(policy) => for family in Family.all {
       for prefix in policy.prefixes(family) { visit(family.cidr(prefix)) }
     }

@@ -36,17 +36,23 @@ def check_every_long_reply():
         assert operator.ask(f"set-policy wide allow {wide_ranges('fd00', 500)}") == "ok 0"
         prefixes = operator.ask("get-prefixes wide").split()[1:]
         assert len(prefixes) == 95_000
+        longest = [f"fd01:1111:2222:3333:4444:5555:{i:x}:1001-fd01:1111:2222:3333:4444:5555:{i:x}:1002"
+                   for i in range(10_000)]
+        assert operator.ask(f"set-policy longest allow {' '.join(longest)}") == "ok 0"
+        assert operator.ask(f"set-group longest {' '.join(longest)}") == "ok 0"
         for command in ["set-group {} @base", "set-policy {} allow @base", "add-peer {} " + first]:
             assert all(reply.startswith("ok ") for reply in ask_all([command.format(name) for name in names]))
         copies = [f"copy-{i}" for i in range(fill_memory(operator, f"allow {' '.join(hosts(0, 200))}"))]
 
         readers = []
         for query, words in {
-            "list-policies": sorted(names + copies + ["wide"]),
-            "list-groups": names + ["base"],
+            "list-policies": sorted(names + copies + ["longest", "wide"]),
+            "list-groups": names + ["base", "longest"],
             "list-peers": [f"{name}={first}" for name in names],
             "get-uses base": [f"@{name}" for name in names] + names,
             "get-prefixes wide": prefixes,
+            "get-policy longest": ["allow"] + longest + ["exclude"],
+            "get-group longest": longest,
         }.items():
             reader = Operator(receive_buffer=4096)
             reader.send(query)
