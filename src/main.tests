@@ -533,6 +533,33 @@ test "a peer that's removed while its acknowledgment of a change is due still lo
   })
 }
 
+test "a removed peer is disconnected within a minute, whatever it reads or acknowledges" {
+  with_server(() => {
+    // These come to 11,200 prefixes, which is several times what a connection holds unread.
+    wide = List.filled_by(100, i => "{i}::1-{i}:ffff:ffff:ffff:ffff:ffff:ffff:ffff").join(" ")
+    expect command("set-policy lab allow") == "ok 0"
+    token = join("ada", "lab")
+    expect command("set-policy lab allow {wide}") == "ok 1"
+    expect command("remove-peer ada") == "ok"
+    since = checkpoint()
+
+    // She takes this long to begin reading each update, and this long to acknowledge it.
+    (reading, acknowledging) = (each(0s, 20s, 50s), each(0s, 25s))
+    var is_closed = false
+    for number in [2, 3] {
+      wait(reading)
+      is_closed = write_bytes("ada", "", 1s).is_closed()
+      if is_closed { break }
+      wait(acknowledging)
+      is_closed = write_bytes("ada", "ack {number}\n", 1s).is_closed()
+      if is_closed { break }
+    }
+
+    expect is_closed and checkpoint().at - since.at < 60_000
+    expect connect_peer("ada", token) == "error denied\n"
+  })
+}
+
 test "a client has 10 seconds to sign in, and an operator may be silent for 10 minutes" {
   with_server(() => {
     connect_to("silent", each(7000, 8090))

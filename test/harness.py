@@ -87,6 +87,13 @@ class Peer(Client):
             self.routes ^= {argument}
 
 
+def stop_at_first_line(login):
+    """Returns a connection that has little room for what it doesn't read."""
+    client = Client(PEER_PORT, login, receive_buffer=4096)
+    assert client.lines.readline() == "set\n"
+    return client
+
+
 def ask_all(lines):
     """Returns the replies in order. Many operators share the work, so that they share each sync."""
     def ask_some(some_lines):

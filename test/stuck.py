@@ -2,15 +2,9 @@
 """Runs the built daemon with peers that stop reading, while memory is limited."""
 import time
 
-from harness import PEER_PORT, Client, Operator, Peer, running, wide_ranges
+from harness import PEER_PORT, Client, Operator, Peer, running, stop_at_first_line, wide_ranges
 
 WIDE = f"allow {wide_ranges('fd00', 500)}"
-
-
-def stop_at_first_line(login):
-    client = Client(PEER_PORT, login, receive_buffer=4096)
-    assert client.socket.recv(4) == b"set\n"
-    return client
 
 
 def is_ended(client):
