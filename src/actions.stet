@@ -14,7 +14,7 @@ import ./state { database, NoRoom, Peer, State, Touched }
 import ./tokens
 
 // An edit that wasn't made, for lack of memory.
-pub data Unfit { command: Text, reason: LogLine }
+pub data Unfit { command: Text, reason: LogLine, may_change_routes: Bool }
 
 // An edit's results may take `room` bytes beside the old ones, until they're saved.
 pub fn run(command: Command, room: Int) -> Reply {
@@ -167,16 +167,21 @@ fn save<T: Copy + Owned, E: Copy + Owned>(
   command: Command,
   apply: pure fn(edit State, edit saved_state.Tx) -> T fails E | NoRoom uses nothing,
 ) -> T {
-  database.change(rules.no_caller(), (state, tx) => {
-    apply(edit state, edit tx) catch NoRoom(_) {
-      fail Unfit { command: command.summary(), reason: "its results don't fit in memory" }
-    }
+  (database.change(rules.no_caller(), (state, tx) => apply(edit state, edit tx)) catch NoRoom(_) {
+    fail unfit(command, "its results don't fit in memory")
   }) catch error.Error(failure) {
-    if failure.cause is :no_memory and failure.had_no_effect() {
-      fail Unfit { command: command.summary(), reason: "{failure}" }
-    }
-
+    if failure.cause is :no_memory and failure.had_no_effect() { fail unfit(command, "{failure}") }
     audit.log_unsaved(command.summary(), "{failure}")
     fail refusal.unsaved(failure.had_no_effect())
   }
+}
+
+fn unfit(command: Command, reason: LogLine) -> Unfit {
+  may_change_routes = match command {
+    :set_policy(name, _, _) => database.state().has_policy(name)
+    :set_group(name, _) => database.state().groups.exists(name)
+    else => command is :move_peer(_, _)
+  }
+
+  Unfit { command: command.summary(), reason, may_change_routes }
 }

@@ -6,10 +6,12 @@
 // Nothing stops that, so it has to check for room itself, and a panic there ends the daemon.
 import system
 import tasks
+import server/config
 import server/mailbox
 import ./actions { Unfit }
 import ./audit
 import ./commands { Command }
+import ./deliveries
 import ./lines { Line }
 import ./memory
 import ./refusal { OverLimit, Refusal }
@@ -48,19 +50,36 @@ fn try_on_connection(request: Request) -> Answer? {
 pub fn serve() { mailbox.serve(Editor, request => answer_as_editor(request)) }
 
 fn answer_as_editor(request: Request) -> Answer {
-  if request.line.memory_to_parse() > memory.room() { return :refused(:not_saved) }
-  match attempt(request) {
-    :answered(given) => given
-    :unfit(unfit) => {
-      with Log = audit.naming(request.operator) { audit.log_unsaved(unfit.command, unfit.reason) }
-      :refused(:not_saved)
+  if not config.has_memory_for_growth() { _ = deliveries.cut_off_outdated() }
+  loop {
+    match attempt(request) {
+      :answered(given) => return given
+      :unfit(unfit) => if not make_room(unfit) {
+        with Log = audit.naming(request.operator) { audit.log_unsaved(unfit.command, unfit.reason) }
+        return :refused(:not_saved)
+      }
     }
   }
+}
+
+// A peer whose update is up to date is only cut off as a last resort, and not for an addition that
+// would be refused anyway.
+fn make_room(unfit: Unfit) -> Bool {
+  deliveries.cut_off_outdated()
+    or deliveries.cut_off_all(freed => unfit.may_change_routes or memory.has_spare_without(freed))
 }
 
 type Outcome = answered(Answer) | unfit(Unfit)
 
 fn attempt(request: Request) -> Outcome {
+  if request.line.memory_to_parse() > memory.room() {
+    return :unfit(Unfit {
+      command: "",
+      reason: "its line doesn't fit in memory",
+      may_change_routes: true,
+    })
+  }
+
   command = commands.parse(request.line.bytes()) catch fault { return :answered(:refused(fault)) }
   if request.line.is_query() { return run(request.operator, command) }
   audit.log_if_stopped(request.operator, command.summary(), () => run(request.operator, command))

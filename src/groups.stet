@@ -156,6 +156,8 @@ pub spec fn Groups.is_closed(self, names: [Name]) -> Bool {
   }
 }
 
+pub fn Groups.exists(self, name: Name) -> Bool { @members.has(name) }
+
 pub fn Groups.items(self, name: Name) -> Frozen<Items> {
   @members.get(name) else fail Refusal.no_such_group
 }

@@ -8,13 +8,19 @@ import system
 // An edit of one policy takes at most about this much, with its line and the store's copies.
 const max_for_one_policy = 12 << 20
 
-// An edit this small is always worked out, however little is free.
-const negligible = 4 << 10
+// An edit this small is always worked out, and no peer is cut off for keeping this little.
+pub const negligible = 4 << 10
 
 // Whether an edit might be stopped if its connection made it.
 pub fn is_short() -> Bool {
   limit = runtime.read(:memory_limit) else return false
   max(runtime.read(:memory) else 0, lasting()) + max_for_one_policy > limit / 4 * 3
+}
+
+// Whether the store would be clear of refusing changes, if this many bytes were freed.
+pub fn has_spare_without(freed: Int) -> Bool {
+  limit = runtime.read(:memory_limit) else return true
+  lasting() - freed < limit / 4 * 3 - limit / 256
 }
 
 // How much an edit may hold beside the old state, until it's saved. Even with memory full that's a

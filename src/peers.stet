@@ -1,10 +1,12 @@
 // Handles a peer's connection. README.md describes what's sent on it.
+import error
 import logging
 import tasks
 import u128 { U128 }
 import server/auth_throttle
 import server/listener
 import server/saved_state
+import ./deliveries { Delivery }
 import ./names { Name }
 import ./places { Place }
 import ./policies { Policy }
@@ -99,15 +101,15 @@ fn push_updates(
 ) {
   // The first update is a whole set. Each later one is a change from the set that the peer last
   // acknowledged, and has the next number.
-  claim before push(_, _, start, _) {
+  claim before push(_, _, _, start, _) {
     if start is some(held) { has_acknowledged(held) } else { push never called }
   }
 
-  claim before push(_, number, _, _) { number == push.calls.size + 1 }
+  claim before push(_, _, number, _, _) { number == push.calls.size + 1 }
 
   // Each update is to this peer's own policy, or to nothing if it has been removed.
   claim before saved_policy(asked) { asked == credentials }
-  claim before push(_, _, start, target) {
+  claim before push(_, _, _, start, target) {
     if start is none { target == first } else { is_saved(target) }
   }
 
@@ -117,12 +119,12 @@ fn push_updates(
   // A peer is only denied once it has been removed, and has acknowledged that it has no routes.
   claim if fails Refusal.denied {
     last saved_policy returned none
-      and last push(_, _, _, target) returned _
+      and last push(_, _, _, _, target) returned _
       and reaches_nothing(target)
   }
 
   var held = first, number = 1
-  push(edit connection, number, none, held)
+  push(edit connection, credentials, number, none, held)
 
   loop {
     invariant has_acknowledged(held) and number == push.calls.size
@@ -131,7 +133,7 @@ fn push_updates(
     current = saved else Frozen.of(Policy([], []))  // A peer that was removed loses its routes.
     if not current.has_same_prefixes(held) {
       number += 1
-      push(edit connection, number, held, current)
+      push(edit connection, credentials, number, held, current)
     }
 
     if saved is none { fail Refusal.denied }
@@ -142,7 +144,7 @@ fn push_updates(
 
 // Whether the latest update was acknowledged, and took the peer to this policy's addresses.
 spec fn has_acknowledged(policy: Policy) -> Bool {
-  last push(_, _, _, target) returned _ and target.reaches_same(policy)
+  last push(_, _, _, _, target) returned _ and target.reaches_same(policy)
 }
 
 spec fn reaches_nothing(policy: Policy) -> Bool {
@@ -177,14 +179,18 @@ fn saved_policy(credentials: Credentials) -> Frozen<Policy>? {
 // Returns once the peer's prefixes may differ from `held`'s, which they may already.
 fn wait_for_news(edit connection: listener.Connection, credentials: Credentials, held: Policy) {
   news = database.watch(state => has_news(state, credentials, held)) catch e {
-    logging.error("can't watch for changes", [("reason", "{e}")])
-    fail Refusal.try_later
+    fail log_unwatched(e)
   }
 
   connection.mark_idle()
   connection.idle_timeout = forever  // TCP keepalive finds a peer that has gone.
   line = connection.read_line_or(max_line_size, news.key, () => news.is_due())
   if line is not none { fail Refusal.unexpected }
+}
+
+fn log_unwatched(failure: error.Error) -> Refusal {
+  logging.error("can't watch for changes", [("reason", "{failure}")])
+  :try_later
 }
 
 // A watch only wakes for later saves, so this has to notice one that came while an `ack` was due.
@@ -202,6 +208,7 @@ fn has_news(state: State, credentials: Credentials, held: Policy) -> Bool {
 // has to end. The peer then reconnects and gets its whole set.
 fn push(
   edit connection: listener.Connection,
+  credentials: Credentials,
   number: Int,
   start: Frozen<Policy>?,
   target: Frozen<Policy>,
@@ -223,6 +230,10 @@ fn push(
     updates.send_change,
     end_update,
   ]
+
+  _delivery = Delivery(connection.socket, credentials, start, target) catch e {
+    fail log_unwatched(e)
+  }
 
   _ = match start {
     none => updates.send_whole_set(edit connection, target)

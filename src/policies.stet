@@ -123,11 +123,11 @@ pub fn Policy.prefixes(self, family: Family) -> [Prefix] {
 
 pub fn Policy.prefix_count(self) -> Int { @ipv4.size + @ipv6.size }
 
-// This is an estimate. A prefix takes 24 bytes. A range takes 40, and up to 60 in each of the two
-// copies that the store makes of a change while it saves it.
-pub fn Policy.memory_to_save(self) -> Int {
-  512 + 24 * @prefix_count() + 160 * (@allowed.size + @excluded.size)
-}
+// About how much memory it takes.
+pub fn Policy.size(self) -> Int { 24 * @prefix_count() + 40 * (@allowed.size + @excluded.size) }
+
+// A range takes up to 60 bytes more in each of the two copies that the store makes of a change.
+pub fn Policy.memory_to_save(self) -> Int { 512 + @size() + 120 * (@allowed.size + @excluded.size) }
 
 pub spec fn Policy.reaches(self, family: Family, address: U128) -> Bool {
   is_listed(@allowed, family, address) and not is_listed(@excluded, family, address)

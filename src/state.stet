@@ -176,6 +176,8 @@ pub fn State.policy(self, name: Name) -> Frozen<Policy> {
   @policies.get(name) else fail Refusal.no_such_policy
 }
 
+pub fn State.has_policy(self, name: Name) -> Bool { @policies.has(name) }
+
 pub fn State.each_policy<E>(self, visit: fn(Name) fails E) {
   for row in @policies.all() { visit(row.key()) }
 }
@@ -411,6 +413,11 @@ pub fn State.session_policy(self, login: Credentials) -> Frozen<Policy>? {
 
   if @policy_for(login) is some(policy) { return policy }
   @policy_for(Credentials { ..login, name: try @renamed.get(login.token_hash) })
+}
+
+// The name of the policy that `session_policy` gives, if it gives one.
+pub fn State.policy_name(self, login: Credentials) -> Name? {
+  @peers.get(@renamed.get(login.token_hash) else login.name)?.policy
 }
 
 // The peer whose updates a connection gets, given what it signed in with.

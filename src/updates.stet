@@ -5,7 +5,9 @@ import ./policies { Policy }
 import ./prefixes { are_in_order, Prefix }
 import ./ranges { Family }
 
-const batch_size = 16 << 10  // An update is written out in pieces of about this many bytes.
+// An update is written out in pieces of about this many bytes, which each stuck peer keeps in
+// memory.
+const batch_size = 4_000
 
 spec fn lines(verb: [u8], family: Family, set: [Prefix]) -> [u8] {
   claim set.is_empty() or not result.is_empty()
@@ -125,6 +127,7 @@ fn Writer.flush(edit self, edit connection: listener.Connection) {
   claim if succeeds { @sent == (old self).written() and @batch.is_empty() }
 
   connection.send(@batch)
+  connection.flush()  // Or it would collect 64 KB for a peer that has sent its `ack` early.
   @sent = proof_only(@written())
   @batch.clear()
 }
