@@ -8,6 +8,10 @@ import ./memory
 import ./policies { Policy }
 import ./state { Credentials, database }
 
+// A removed peer has this long to finish, which is just over its time to acknowledge one update.
+const removal_grace = 32s
+const removal_check_period = 2s
+
 const ended = tasks.Notify.new()
 
 // `start_size` and `target_size` are the memory that the two versions take.
@@ -86,6 +90,25 @@ fn cut_off_and_wait(recipients: [Recipient]) -> Bool {
   not recipients.is_empty()
     and ended.wait_until(1s, () => recipients.all(recipient => not Underway.has(recipient.socket)))
 }
+
+// Cuts off each connection that's still being updated well after its peer was removed. It runs
+// until it's canceled.
+pub fn cut_off_removed() {
+  var deadlines = Map<net.ConnId, MonotonicTime>()
+  while tasks.sleep(removal_check_period) is :woke {
+    now = Clock.monotonic()
+    removed = Underway.recipients().filter(recipient => is_removed(recipient.login))
+    deadlines = Map.of(
+      removed,
+      recipient => (recipient.socket, deadlines.get(recipient.socket) else now + removal_grace),
+    )
+    for recipient in removed {
+      if deadlines[recipient.socket] <= now { cut_off(recipient, "removed") }
+    }
+  }
+}
+
+pub fn is_removed(login: Credentials) -> Bool { database.state().session_policy(login) is none }
 
 fn cut_off(recipient: Recipient, reason: LogLine) {
   logging.warn("peer disconnected", [("reason", reason), ("peer", "{recipient.login.name}")])

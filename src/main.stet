@@ -12,6 +12,7 @@ import server/listener
 import server/mailbox
 import server/saved_state
 import ./actions
+import ./deliveries
 import ./editor
 import ./operators
 import ./peers
@@ -54,7 +55,7 @@ fn main() {
   with saved_state.Store = database.open_in(data, store_options) {
     database.upkeep().run(() => {
       _ = tasks.all(
-        () => serve_peers(options.peers),
+        () => tasks.cancel_when(() => serve_peers(options.peers), deliveries.cut_off_removed),
         () => with editor.Editor = mailbox.new() {
           tasks.cancel_when(() => serve_operators(options.operators, tokens), editor.serve)
         },

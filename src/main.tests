@@ -533,6 +533,18 @@ test "a peer that's removed while its acknowledgment of a change is due still lo
   })
 }
 
+test "a removed peer that reads its last change is told if it doesn't acknowledge it" {
+  with_server(() => {
+    expect command("set-policy lab allow ::1") == "ok 0"
+    _ = join("ada", "lab")
+    wait(each(0s, 1s))
+    expect command("remove-peer ada") == "ok"
+    expect receive("ada") == "change\nremove ::1/128\nend 2\n"
+    reply = write_bytes("ada", "", 1m)
+    expect reply.bytes() == "error no-ack\n" and reply.is_closed()
+  })
+}
+
 test "a removed peer is disconnected within a minute, whatever it reads or acknowledges" {
   with_server(() => {
     // These come to 11,200 prefixes, which is several times what a connection holds unread.

@@ -68,6 +68,12 @@ pub fn handle_connection(edit connection: listener.Connection) {
       _place = Place(credentials.token_hash, connection.socket)
       push_updates(edit connection, credentials, policy) catch Refusal(refusal) {
         logging.warn("peer disconnected", [("reason", "{refusal.word}")])
+
+        // After an ordinary close, the system would go on sending a slow reader what's left.
+        if deliveries.is_removed(credentials) and Net.unacked_bytes(connection.socket) > 0 {
+          fail listener.EndReason.aborted
+        }
+
         refuse(edit connection, refusal)
       }
     }

@@ -38,6 +38,13 @@ def check_one_stuck_peer_and_its_removal():
     with running("one", STET_MEMORY="128M"):
         operator = Operator()
         stuck, logins = edit_beside_stuck_peers(operator, ["eve"] * 16)
+
+        # Mal acknowledges updates that are still in the system's buffers, so his session ends at once.
+        assert operator.ask(f"set-policy medium allow {wide_ranges('fd00', 8)}") == "ok 0"
+        stuck.append(stop_at_first_line(operator.add_peer("mal", "medium") + "\nack 1"))
+        assert operator.ask("remove-peer mal") == "ok"
+        stuck[-1].send("ack 2")
+
         assert operator.ask("remove-peer eve") == "ok"
         for _ in range(6):
             time.sleep(10)
