@@ -59,7 +59,7 @@ pub fn log_group_change(name: Name, touched: Touched) {
 
 fn log_peers(edited: (LogLine, LogLine), touched: Touched) {
   var names = List<Name>()
-  touched.each_peer(name => {
+  _ = touched.each_peer(name => {
     names.push(name)
     if names.size == names_per_line { flush_peers(edited, edit names) }
   })

@@ -148,10 +148,31 @@ pub fn Touched.peer_count(self) -> Int {
 // replaced.
 pub fn Touched.adds_no_prefixes(self) -> Bool { @prefixes_added <= 0 and @peer_count() > 0 }
 
-pub fn Touched.each_peer(self, visit: fn(Name)) {
-  for policy in @policies {
-    @peers.scan_ids_by(it => it.policy, policy, name => visit(name))
+// Returns all that it visited, for proofs.
+pub fn Touched.each_peer(self, visit: fn(Name)) -> ProofOnly<List<Name>> {
+  claim every name: Name { result.count_of(name) == @count_of_peer(name) }
+
+  var visited: ProofOnly<List<Name>> = proof_only([])
+  for at, policy in @policies {
+    invariant every name: Name {
+      visited.count_of(name)
+        == if @peers.row(name) is some(peer) { @policies[..at].count_of(peer.policy) } else { 0 }
+    }
+
+    spec before = visited
+    for row in @peers.all_with_key(it => it.policy, policy) {
+      invariant every name: Name {
+        visited.count_of(name) + Int(_rest.rows_left().get(name) is not none)
+          == before.count_of(name) + Int(@peers.row(name)?.policy == policy)
+      }
+
+      found = row.key()
+      visit(found)
+      visited = proof_only(visited + [found])
+    }
   }
+
+  visited
 }
 
 // ## Policies
