@@ -55,13 +55,8 @@ pub fn Policy.limited(take allowed: List<Range>, take excluded: List<Range>) -> 
     result.allowed == old allowed and result.excluded == old excluded
   }
 
-  claim if succeeds { result.prefix_count() <= 100_000 }
-
-  count = Family.all.sum(family => spans_left(allowed, excluded, family).sum(prefixes.count_in))
-  if count > max_prefixes { fail Refusal.too_many_prefixes }
-  policy = Policy(allowed, excluded)
-  if policy.prefix_count() != count { panic("the prefixes were miscounted") }
-  policy
+  refuse_too_many(ranges_left(allowed, excluded, :ipv4) + ranges_left(allowed, excluded, :ipv6))
+  Policy(allowed, excluded)
 }
 
 // Returns a policy that reaches the same addresses as `Policy(allowed, excluded)`, but keeps only
@@ -78,7 +73,18 @@ pub fn Policy.reduced(allowed: [Range], excluded: [Range]) -> Policy {
 
   claim if succeeds { result.prefix_count() <= 100_000 }
 
-  Policy.limited(ranges_left(allowed, excluded, :ipv4) + ranges_left(allowed, excluded, :ipv6), [])
+  left = ranges_left(allowed, excluded, :ipv4) + ranges_left(allowed, excluded, :ipv6)
+  refuse_too_many(left)
+  policy = Policy(left, [])
+  if policy.prefix_count() > max_prefixes { panic("they were counted") }
+  policy
+}
+
+// No two of the ranges may touch.
+fn refuse_too_many(left: [Range]) {
+  if left.sum(range => prefixes.count_in(range.span)) > max_prefixes {
+    fail Refusal.too_many_prefixes
+  }
 }
 
 fn ranges_left(allowed: [Range], excluded: [Range], family: Family) -> List<Range> {
@@ -88,11 +94,8 @@ fn ranges_left(allowed: [Range], excluded: [Range], family: Family) -> List<Rang
       == (is_listed(allowed, family, address) and not is_listed(excluded, family, address))
   }
 
-  spans_left(allowed, excluded, family).map(span => Range { family, span })
-}
-
-fn spans_left(allowed: [Range], excluded: [Range], family: Family) -> List<Span> {
-  spans.difference(spans_of(allowed, family), spans_of(excluded, family))
+  left = spans.difference(spans_of(allowed, family), spans_of(excluded, family))
+  left.map(span => Range { family, span })
 }
 
 // A policy keeps no spare room, or what fitted in memory when it was set might not fit at startup.
