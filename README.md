@@ -10,7 +10,12 @@ A daemon that pushes each tunnel peer the smallest set of prefixes that covers i
 
 `OPERATOR_TOKENS` has a `NAME:TOKEN` pair for each operator, with commas between them. Both ports speak lines of text over TCP, with no encryption, so keep them on a private network. The log goes to standard error, and has each change, who made it, and the policies and peers that it touched. Send it to a file, since a slow pipe can lose lines.
 
-Each connected peer needs about three of the open files that `ulimit -Hn` allows, and any more peers get `error full`. A prefix takes 24 bytes of memory, however many peers have its policy, and a renamed peer takes about 120 more until the next restart. Once three quarters of the machine's memory is in use, or of `STET_MEMORY` if that's set, edits that need more get `error not-saved`.
+The daemon's memory is `STET_MEMORY` if that's set, as in `STET_MEMORY=1G`, and otherwise its container's or the machine's. Peers may have the smaller of these two numbers of connections, and any more get `error full`:
+
+- 4 for each MB of memory, however little is in use. So 128M has room for 512, and 6,000 need 1500M.
+- Three eighths of the open files that `ulimit -Hn` allows, less 32. So 20,000 files have room for 7,468.
+
+Once three quarters of those are taken, one public address may only have half. A connection really takes about 25 KB, a prefix takes 24 bytes of memory, however many peers have its policy, and a renamed peer takes about 120 more until the next restart. Once three quarters of memory is in use, it's full, and edits that need more get `error not-saved`.
 
 Here an operator and then a peer connect. `>` is what they send, and `<` is what they get.
 
