@@ -1,6 +1,6 @@
 # Tunnel Prefix Pusher
 
-A daemon that pushes each tunnel peer the smallest set of prefixes that covers its allowed address ranges, minus its excluded ones, in IPv4 and IPv6. When an operator changes a policy, the peers that have it are sent only the prefixes to add and remove. Policies can share named groups of ranges. Policies, groups and peers are saved on disk.
+A daemon that pushes each tunnel peer the smallest set of prefixes that covers its allowed address ranges, minus its excluded ones, in IPv4 and IPv6. When an operator changes a policy, the peers that have it are sent only the prefixes to add and remove. Each peer has exactly one policy, and any number of peers may share it. Policies can share named groups of ranges. Policies, groups and peers are saved on disk.
 
 ## Running it
 
@@ -15,7 +15,7 @@ The daemon's memory is `STET_MEMORY` if that's set, as in `STET_MEMORY=1G`, and 
 - 4 for each MB of memory, however little is in use. So 128M has room for 512, and 6,000 need 1500M.
 - Three eighths of the open files that `ulimit -Hn` allows, less 32. So 20,000 files have room for 7,468.
 
-Once three quarters of those are taken, one public address may only have half. A connection really takes about 25 KB, a prefix takes 24 bytes of memory, however many peers have its policy, and a renamed peer takes about 120 more until the next restart. Once three quarters of memory is in use, it's full, and edits that need more get `error not-saved`. An operator can still list and read everything, remove things, and replace a policy or a group with one whose results are no larger.
+Once three quarters of those are taken, one public address may only have half. A connection really takes about 25 KB, a prefix takes 24 bytes of memory, however many peers have its policy, and a renamed peer takes about 120 more until the next restart. Once three quarters of memory is in use, it's full, and edits that need more get `error not-saved`. An operator can still list and read everything, remove things, and replace a policy or a group with one whose results are no larger, as long as the new results fit in a sixteenth of memory. With 64M that's about 6,000 small policies, or one of the largest, so an edit to a group that changes more gets `error not-saved` even if it shrinks them.
 
 To copy the data, stop the daemon with SIGTERM, wait for it to exit, copy the whole folder, and compare the copy with `diff -r`. Don't copy it while the daemon runs. A data file that was cut short after a crash, as by a bad copy, looks like an unfinished write. So the daemon may start on an earlier state with little or no warning, and that can bring back a removed peer or lose an exclusion.
 
@@ -105,7 +105,7 @@ A peer sends `login NAME TOKEN`, and from then on only acknowledges updates.
 - A peer that can't apply an update reconnects, and gets its whole set. One that doesn't acknowledge is sent `error no-ack` and disconnected, so that it does the same.
 - A slow peer gets its whole update, unless it has been removed or memory is short. If it's partway through an update to or from a version of its policy that has been replaced, its connection may then be reset. It reconnects, and gets its whole current set.
 - `error denied` means that there's no such peer or the token is wrong, and the peer should drop its routes. After any other error or disconnection, it keeps them and reconnects.
-- A peer that's renamed stays connected and isn't told. Its next login has to give the new name, since the old one gets `error denied`.
+- A peer that's renamed stays connected and isn't told. It goes on getting its own changes, whoever takes its old name. Its next login has to give the new name, since the old one gets `error denied`.
 
 ## What's proved
 
