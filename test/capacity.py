@@ -2,7 +2,7 @@
 """Connects as many peers to the built daemon as README.md says that there's room for."""
 import resource
 
-from harness import PEER_PORT, Client, Operator, Peer, ask_all, running
+from harness import PEER_PORT, Client, Operator, Peer, add_peers, running
 
 _, allowed_files = resource.getrlimit(resource.RLIMIT_NOFILE)
 resource.setrlimit(resource.RLIMIT_NOFILE, (min(allowed_files, 20_000), allowed_files))
@@ -13,8 +13,7 @@ def check(megabytes, files):
     with running(f"{megabytes}-{files}", max_files=files, STET_MEMORY=f"{megabytes}M"):
         operator = Operator()
         assert operator.ask("set-policy lab allow 10.0.0.0/8") == "ok 0"
-        replies = ask_all([f"add-peer p{i} lab" for i in range(count + 1)])
-        *logins, extra = [f"p{i} {reply.split()[1]}" for i, reply in enumerate(replies)]
+        *logins, extra = add_peers([f"p{i}" for i in range(count + 1)], "lab")
         peers = [Peer(login) for login in logins]
         assert all(peer.routes == {"10.0.0.0/8"} for peer in peers)
         assert Client(PEER_PORT, extra).lines.readline() == "error full\n"

@@ -4,7 +4,7 @@ import random
 import re
 import shutil
 
-from harness import Operator, Peer, ask_all, fill_memory, hosts, running, wide_ranges
+from harness import Operator, Peer, add_peers, fill_memory, hosts, longest_ranges, running, touched, wide_ranges
 
 
 def expect_logged(operator, data, command, reply, entry, peers=()):
@@ -14,15 +14,14 @@ def expect_logged(operator, data, command, reply, entry, peers=()):
         assert operator.ask(command) == reply, command[:80]
         log = file.read()
     assert re.search(f'{entry}.* operator="ann"', log), log[:1000]
-    touched = " ".join(re.findall(r'peers touched .* peers="(.*?)" operator="ann"', log)).split()
-    assert touched == list(peers)
+    assert touched(log, "peers") == list(peers)
 
 
 def check_many_peers():
     names = sorted(f"p{i}" for i in range(99_000))
     with running("plain", STET_MEMORY="64M"):
         assert Operator().ask("set-policy a allow 10.0.0.0/24") == "ok 0"
-        tokens = [reply.split()[1] for reply in ask_all([f"add-peer {name} a" for name in names])]
+        logins = add_peers(names, "a")
     shutil.copytree("plain", "grouped")
 
     for data in ["plain", "grouped"]:
@@ -31,8 +30,8 @@ def check_many_peers():
             if data == "grouped":
                 assert operator.ask("set-group g 10.0.0.0/24") == "ok 0"
                 assert operator.ask("set-policy a allow @g") == "ok 0"
-                connected = [Peer(f"{name} {token}") for name, token in zip(names[:200], tokens)]
-            fill_memory(operator, f"allow {' '.join(hosts(0, 1000))}")
+                connected = [Peer(login) for login in logins[:200]]
+            fill_memory(operator)
 
             edits = [("set-policy a allow 10.0.0.0/27", 'policy set policy="a"'),
                      ("set-policy a allow", 'policy set policy="a"')]
@@ -45,12 +44,6 @@ def check_many_peers():
                     peer.apply("change")
 
 
-def longest_ranges(count):
-    """Returns ranges in their longest notation, which come to 10 prefixes each."""
-    start = "fd01:1111:2222:3333:4444:5555"
-    return " ".join(f"{start}:{i:04x}:0001-{start}:{i:04x}:03ff" for i in range(count))
-
-
 def check_every_kind_of_edit(seed):
     """However memory was filled, an edit that gives no more prefixes than before is made and logged."""
     rng, data = random.Random(seed), f"drawn-{seed}"
@@ -59,7 +52,7 @@ def check_every_kind_of_edit(seed):
     # Each has the name of a policy, and how to edit it to `count` ranges.
     kinds = [
         ("wide", 500, lambda count: f"set-policy wide allow {wide_ranges('fd00', count)}"),
-        ("longest", 10_000, lambda count: f"set-policy longest allow {longest_ranges(count)}"),
+        ("longest", 10_000, lambda count: f"set-policy longest allow {' '.join(longest_ranges(count))}"),
         ("mixed", 9_999, lambda count: f"set-policy mixed allow @empty {' '.join(hosts(1, count))}"),
         ("grouped", 500, lambda count: f"set-group inner {wide_ranges('fd00', count)}"),
         ("small", 30, lambda count: f"set-policy small allow {' '.join(hosts(1, count))}"),
@@ -74,19 +67,19 @@ def check_every_kind_of_edit(seed):
             assert operator.ask(edit(count)) == "ok 0"
             counts[policy] = count
             peers[policy] = [f"{policy}-{i:056}" for i in range(rng.randrange(1, 3000))]
-            ask_all([f"add-peer {name} {policy}" for name in peers[policy]])
+            add_peers(peers[policy], policy)
         login = operator.add_peer("ada", "last")
-        fill_memory(operator, f"allow {' '.join(hosts(0, rng.randrange(100, 3000)))}")
+        fill_memory(operator, rng.randrange(100, 3000))
 
         # There are enough of these for the store to rewrite its file among them.
         for _ in range(20):
             for policy, _, edit in rng.sample(kinds, len(kinds)):
                 counts[policy] -= 1
                 entry = 'group set group="inner"' if policy == "grouped" else f'policy set policy="{policy}"'
-                touched = peers[policy]
-                expect_logged(operator, data, edit(counts[policy]), f"ok {len(touched)}", entry, touched)
+                names = peers[policy]
+                expect_logged(operator, data, edit(counts[policy]), f"ok {len(names)}", entry, names)
 
-        fill_memory(operator, f"allow {' '.join(hosts(0, 20))}", "crumb")
+        fill_memory(operator, 20, "crumb")
         command = "set-policy last allow 10.0.0.0/24 exclude 10.0.0.0/25"
         expect_logged(operator, data, command, "ok 1", 'policy set policy="last"', ["ada"])
         assert Peer(login).routes == {"10.0.0.128/25"}

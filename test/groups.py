@@ -1,17 +1,10 @@
 #!/usr/bin/env python3
 """Runs the built daemon with the most groups, the deepest nesting and the largest group edits."""
-import re
 import time
 from concurrent.futures import ThreadPoolExecutor
 
-from harness import Operator, Peer, ask_all, hosts, running, wide_ranges
-
-
-def set_policies(count, items):
-    """Returns their names."""
-    names = [f"p{i:04}" for i in range(count)]
-    assert set(ask_all([f"set-policy {name} {items}" for name in names])) == {"ok 0"}
-    return names
+from harness import (Operator, Peer, ask_all, hosts, read_log, repeat_until_full, running, set_policies, touched,
+                     wide_ranges)
 
 
 def check_many_policies():
@@ -25,10 +18,8 @@ def check_many_policies():
         assert operator.ask("set-group blocked 192.168.128.0/17") == "ok 2000"
         assert time.monotonic() - began < 10
         assert set(ask_all([f"get-prefixes {name}" for name in names])) == {"ok 192.168.0.0/17"}
-        with open("many.log") as file:
-            log = file.read()
         for kind in ["policies", "peers"]:
-            assert " ".join(re.findall(f'{kind} touched .* {kind}="(.*?)"', log)).split() == names
+            assert touched(read_log("many"), kind) == names
 
 
 def check_most_and_deepest_groups():
@@ -106,10 +97,7 @@ def check_restart_when_full(data, command):
         operator = Operator()
         assert operator.ask(f"set-group big {wide_ranges('fd00', 100)}") == "ok 0"
         login = operator.add_peer("ada", set_policies(20, "allow @big")[0])
-        count = 0
-        while (reply := operator.ask(command.format(count))) == "ok 0":
-            count += 1
-        assert reply == "error not-saved", reply
+        count = repeat_until_full(operator, command)
 
     with running(data, STET_MEMORY="128M"):
         assert len(Peer(login).routes) == 19_000

@@ -1,5 +1,6 @@
 """Starts the built daemon, and talks to it on real sockets. The test runner sets PROGRAM and PORT."""
 import os
+import re
 import resource
 import socket
 import subprocess
@@ -28,12 +29,23 @@ def start(data, max_files=None, **settings):
 
 @contextmanager
 def running(data, **settings):
+    """Starts the daemon, and kills it afterward."""
     daemon = start(data, **settings)
     try:
-        yield
+        yield daemon
     finally:
         daemon.kill()
         daemon.wait()
+
+
+def read_log(data):
+    with open(f"{data}.log") as file:
+        return file.read()
+
+
+def touched(log, kind):
+    """Returns the "peers" or the "policies" that the log says ann's edits touched, in order."""
+    return " ".join(re.findall(f'{kind} touched .* {kind}="(.*?)" operator="ann"', log)).split()
 
 
 class Client:
@@ -59,11 +71,8 @@ class Operator(Client):
         self.send(line)
         return self.lines.readline().strip()
 
-    def set_policy(self, name, allowed, excluded):
-        def words(ranges):
-            return " ".join(f"{first.exploded}-{last.exploded}" for first, last in ranges)
-
-        return self.ask(f"set-policy {name} allow {words(allowed)} exclude {words(excluded)}")
+    def set_policy(self, name, allowed, excluded=()):
+        return self.ask(f"set-policy {name} allow {' '.join(allowed)} exclude {' '.join(excluded)}")
 
     def add_peer(self, name, policy):
         ok, token = self.ask(f"add-peer {name} {policy}").split()
@@ -105,13 +114,33 @@ def ask_all(lines):
         return [reply for share in shares for reply in share]
 
 
-def fill_memory(operator, ranges, name="copy"):
-    """Saves copies of a policy until one is refused. Returns how many were saved."""
+def add_peers(names, policy):
+    """Returns their logins."""
+    replies = ask_all([f"add-peer {name} {policy}" for name in names])
+    assert all(reply.startswith("ok ") for reply in replies)
+    return [f"{name} {reply.split()[1]}" for name, reply in zip(names, replies)]
+
+
+def set_policies(count, items):
+    """Returns their names."""
+    names = [f"p{i:04}" for i in range(count)]
+    assert set(ask_all([f"set-policy {name} {items}" for name in names])) == {"ok 0"}
+    return names
+
+
+def repeat_until_full(operator, command):
+    """Sends the command with 0, 1 and so on for its {}, until one is refused. Returns that number."""
     count = 0
-    while (reply := operator.ask(f"set-policy {name}-{count} {ranges}")) == "ok 0":
+    while (reply := operator.ask(command.format(count))) == "ok 0":
         count += 1
     assert reply == "error not-saved", reply
     return count
+
+
+def fill_memory(operator, addresses=1000, name="copy"):
+    """Fills memory with policies of that many addresses. Returns their names."""
+    count = repeat_until_full(operator, f"set-policy {name}-{{}} allow {' '.join(hosts(0, addresses))}")
+    return [f"{name}-{i}" for i in range(count)]
 
 
 def hosts(network, count):
@@ -122,3 +151,9 @@ def hosts(network, count):
 def wide_ranges(network, count):
     """Returns ranges that come to 190 prefixes each."""
     return " ".join(f"{network}:{i}::1-{network}:{i}:ffff:ffff:ffff:ffff:ffff:fffe" for i in range(count))
+
+
+def longest_ranges(count, network="fd01", size=1023):
+    """Returns ranges with the longest notation that there is. At 1,023 addresses, each comes to 10 prefixes."""
+    blocks = (f"{network}:1111:2222:3333:4444:5555:{0x1000 + i:x}" for i in range(count))
+    return [f"{block}:1001-{block}:{0x1000 + size:x}" for block in blocks]

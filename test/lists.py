@@ -1,6 +1,6 @@
 #!/usr/bin/env python3
 """Has the built daemon give its longest replies, while memory is limited."""
-from harness import Operator, ask_all, fill_memory, hosts, running, wide_ranges
+from harness import Operator, add_peers, ask_all, fill_memory, hosts, longest_ranges, running, wide_ranges
 
 
 def check_full_of_small_policies():
@@ -9,7 +9,7 @@ def check_full_of_small_policies():
     with running("policies", STET_MEMORY="128M"):
         assert set(ask_all([f"set-policy {name} {items}" for name in names])) == {"ok 0"}
         operator = Operator()
-        names += [f"copy-{i}" for i in range(fill_memory(operator, items))]
+        names += fill_memory(operator, 20)
         assert operator.ask("list-policies").split() == ["ok"] + sorted(names)
 
     with running("policies", STET_MEMORY="128M"):
@@ -22,7 +22,7 @@ def check_many_long_names():
     with running("peers", STET_MEMORY="64M"):
         operator = Operator()
         assert operator.ask(f"set-policy {policy} allow ::1") == "ok 0"
-        assert all(reply.startswith("ok ") for reply in ask_all([f"add-peer {name} {policy}" for name in names]))
+        add_peers(names, policy)
         assert operator.ask("list-peers").split() == ["ok"] + [f"{name}={policy}" for name in names]
 
 
@@ -36,13 +36,12 @@ def check_every_long_reply():
         assert operator.ask(f"set-policy wide allow {wide_ranges('fd00', 500)}") == "ok 0"
         prefixes = operator.ask("get-prefixes wide").split()[1:]
         assert len(prefixes) == 95_000
-        longest = [f"fd01:1111:2222:3333:4444:5555:{i:x}:1001-fd01:1111:2222:3333:4444:5555:{i:x}:1002"
-                   for i in range(10_000)]
+        longest = longest_ranges(10_000, size=2)
         assert operator.ask(f"set-policy longest allow {' '.join(longest)}") == "ok 0"
         assert operator.ask(f"set-group longest {' '.join(longest)}") == "ok 0"
         for command in ["set-group {} @base", "set-policy {} allow @base", "add-peer {} " + first]:
             assert all(reply.startswith("ok ") for reply in ask_all([command.format(name) for name in names]))
-        copies = [f"copy-{i}" for i in range(fill_memory(operator, f"allow {' '.join(hosts(0, 200))}"))]
+        copies = fill_memory(operator, 200)
 
         readers = []
         for query, words in {

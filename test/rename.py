@@ -1,6 +1,6 @@
 #!/usr/bin/env python3
 """Runs the built daemon with the most peers, and renames them all."""
-from harness import Operator, Peer, ask_all, running
+from harness import Operator, Peer, add_peers, ask_all, running
 
 names = [f"p{i}" for i in range(1, 99_998)]
 new_names = [name.ljust(64, "x") for name in names]
@@ -12,8 +12,7 @@ with running("data"):
     operator.add_peer("ada", "guest")
     operator.add_peer("bob", "staff")
     connected = Peer(operator.add_peer("zoe", "staff"))
-    replies = ask_all([f"add-peer {name} guest" for name in names])
-    assert all(reply.startswith("ok ") for reply in replies)
+    last_token = add_peers(names, "guest")[-1].split()[1]
 
     # A rename adds no peer, and frees no room for one.
     assert operator.ask("add-peer extra guest") == "error full"
@@ -30,4 +29,4 @@ with running("data"):
 with running("data"):
     expected = ["ada=guest", "bob=staff", "eve=staff"] + [f"{name}=guest" for name in sorted(new_names)]
     assert Operator().ask("list-peers").split()[1:] == expected
-    assert Peer(f"{new_names[-1]} {replies[-1].split()[1]}").routes == {"10.0.1.0/24"}
+    assert Peer(f"{new_names[-1]} {last_token}").routes == {"10.0.1.0/24"}

@@ -3,9 +3,9 @@
 what it pushes with Python's ipaddress module."""
 import ipaddress
 import random
-import re
 
-from harness import PEER_PORT, Client, Operator, Peer, ask_all, fill_memory, running, start, wide_ranges
+from harness import (PEER_PORT, Client, Operator, Peer, add_peers, ask_all, longest_ranges, read_log,
+                     repeat_until_full, running, start, touched, wide_ranges)
 
 FAMILIES = [(ipaddress.IPv4Address, 32), (ipaddress.IPv6Address, 128)]
 
@@ -16,7 +16,8 @@ def expected_routes(allowed, excluded):
     for address, _ in FAMILIES:
         steps = {}
         for column, ranges in enumerate([allowed, excluded]):
-            for first, last in ranges:
+            for text in ranges:
+                first, last = map(ipaddress.ip_address, text.split("-"))
                 if isinstance(first, address):
                     steps.setdefault(int(first), [0, 0])[column] += 1
                     steps.setdefault(int(last) + 1, [0, 0])[column] -= 1
@@ -38,19 +39,13 @@ def random_ranges(rng, count):
         address, bits = rng.choice(FAMILIES)
         first = rng.getrandbits(bits)
         last = min(first + rng.getrandbits(rng.randrange(1, bits + 1)), 2**bits - 1)
-        ranges.append((address(first), address(last)))
+        ranges.append(f"{address(first).exploded}-{address(last).exploded}")
     return ranges
-
-
-def largest_policy(network):
-    """Returns 10,000 ranges, which come to exactly 100,000 prefixes."""
-    starts = [ipaddress.IPv6Address(network) + (i << 16) for i in range(10_000)]
-    return [(start + 1, start + 1023) for start in starts]
 
 
 def check_random_policies(operator):
     rng = random.Random(1)
-    assert operator.set_policy("random", [], []) == "ok 0"
+    assert operator.set_policy("random", []) == "ok 0"
     peer = Peer(operator.add_peer("random", "random"))
     for _ in range(100):
         allowed, excluded = random_ranges(rng, rng.randrange(40)), random_ranges(rng, rng.randrange(40))
@@ -73,24 +68,23 @@ def check_many_peers(operator):
 
 def check_largest_policies(operator):
     """Returns a peer's login, and the routes that it has."""
-    assert operator.set_policy("large", largest_policy("fd00::"), []) == "ok 0"
+    assert operator.set_policy("large", longest_ranges(10_000, "fd00")) == "ok 0"
     login = operator.add_peer("large", "large")
     peer = Peer(login)
-    replacement = largest_policy("fd01:1111:2222:3333:4444:5555::")
-    assert operator.set_policy("large", replacement, []) == "ok 1"
+    replacement = longest_ranges(10_000)
+    assert operator.set_policy("large", replacement) == "ok 1"
     peer.apply("change")
     assert len(peer.routes) == 100_000 and peer.routes == expected_routes(replacement, [])
     assert set(operator.ask("get-prefixes large").split()[1:]) == peer.routes
     assert len(operator.ask("get-policy large").split()) == 10_003
 
-    first, last = replacement[0]
-    one_more = [(first, last + 1)] + replacement[1:]
-    assert operator.set_policy("large", one_more, []) == "error too-many-prefixes"
+    one_more = longest_ranges(1, size=1024) + replacement[1:]
+    assert operator.set_policy("large", one_more) == "error too-many-prefixes"
 
     # Each of these takes 226 prefixes, which is about the most that so many ranges can.
-    costliest = [(ipaddress.IPv6Address((i << 114) + 1), ipaddress.IPv6Address((i + 1 << 114) - 2))
+    costliest = [f"{ipaddress.IPv6Address((i << 114) + 1)}-{ipaddress.IPv6Address((i + 1 << 114) - 2)}"
                  for i in range(10_000)]
-    assert operator.set_policy("large", costliest, []) == "error too-many-prefixes"
+    assert operator.set_policy("large", costliest) == "error too-many-prefixes"
     assert operator.ask("x" * (2**20 + 1)) == "error too-long"
     return login, peer.routes
 
@@ -99,17 +93,16 @@ def check_most_policies_and_peers(operator):
     """Needs an empty store, and its log in most.log. Returns the last peer's login."""
     names = [f"{i:064}" for i in range(100_000)]
     assert set(ask_all([f"set-policy {name} allow ::1" for name in names])) == {"ok 0"}
-    replies = ask_all([f"add-peer {name} {names[0]}" for name in names])
-    assert all(reply.startswith("ok ") for reply in replies) and len(set(replies)) == 100_000
+    logins = add_peers(names, names[0])
+    assert len({login.split()[1] for login in logins}) == 100_000
     assert operator.ask("set-policy one-more allow") == "error full"
     assert operator.ask(f"add-peer one-more {names[0]}") == "error full"
 
     assert operator.ask(f"set-policy {names[0]} allow ::2") == "ok 100000"
-    with open("most.log") as log:
-        assert " ".join(re.findall(r'peers touched .* peers="(.*?)"', log.read())).split() == names
+    assert touched(read_log("most"), "peers") == names
     assert operator.ask("list-policies").split()[1:] == names
     assert operator.ask("list-peers").split()[1:] == [f"{name}={names[0]}" for name in names]
-    return f"{names[-1]} {replies[-1].split()[1]}"
+    return logins[-1]
 
 
 def check_restart_when_full(data, ranges):
@@ -118,7 +111,7 @@ def check_restart_when_full(data, ranges):
         operator = Operator()
         assert operator.ask("set-policy lab allow ::1") == "ok 0"
         login = operator.add_peer("ada", "lab")
-        count = fill_memory(operator, ranges)
+        count = repeat_until_full(operator, f"set-policy copy-{{}} {ranges}")
 
     with running(data, STET_MEMORY="256M"):
         assert Peer(login).routes == {"::1/128"}
@@ -167,7 +160,7 @@ def check_stuck_peers():
         assert operator.ask(office) == "ok 0"
         healthy = Peer(operator.add_peer("healthy", "office"))
 
-        assert operator.set_policy("lab", largest_policy("fd01:1111:2222:3333:4444:5555::"), []) == "ok 40"
+        assert operator.set_policy("lab", longest_ranges(10_000)) == "ok 40"
         assert operator.ask(f"{office} 10.0.0.0/8") == "ok 1"
         healthy.socket.settimeout(20)  # After 30 seconds the stuck peers may be disconnected.
         healthy.apply("change")

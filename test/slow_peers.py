@@ -3,7 +3,7 @@
 import random
 import time
 
-from harness import Operator, Peer, fill_memory, hosts, running, stop_at_first_line, wide_ranges
+from harness import Operator, Peer, fill_memory, running, stop_at_first_line, wide_ranges
 
 
 def wide(network):
@@ -50,7 +50,7 @@ def check_slow_peer_with_memory_full():
         assert operator.ask("set-policy lab allow 10.0.0.0/24") == "ok 0"
         operator.add_peer("ada", "lab")
         bob = stop_at_first_line(operator.add_peer("bob", "big"))
-        fill_memory(operator, f"allow {' '.join(hosts(0, 1000))}")
+        fill_memory(operator)
         expect_whole_set(bob)
 
         assert operator.ask(f"set-policy big allow {wide(0)} exclude fd00:1::/32") == "ok 1"
