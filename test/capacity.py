@@ -2,7 +2,7 @@
 """Connects as many peers to the built daemon as README.md says that there's room for."""
 import resource
 
-from harness import PEER_PORT, Client, Operator, Peer, add_peers, running
+from harness import Operator, Peer, add_peers, connect_peer, running
 
 _, allowed_files = resource.getrlimit(resource.RLIMIT_NOFILE)
 resource.setrlimit(resource.RLIMIT_NOFILE, (min(allowed_files, 20_000), allowed_files))
@@ -16,7 +16,7 @@ def check(megabytes, files):
         *logins, extra = add_peers([f"p{i}" for i in range(count + 1)], "lab")
         peers = [Peer(login) for login in logins]
         assert all(peer.routes == {"10.0.0.0/8"} for peer in peers)
-        assert Client(PEER_PORT, extra).lines.readline() == "error full\n"
+        assert connect_peer(extra).lines.readline() == "error full\n"
 
         assert operator.ask("set-policy lab allow") == f"ok {count + 1}"
         for peer in peers:

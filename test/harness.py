@@ -1,4 +1,5 @@
 """Starts the built daemon, and talks to it on real sockets. The test runner sets PROGRAM and PORT."""
+import multiprocessing
 import os
 import re
 import resource
@@ -36,6 +37,21 @@ def running(data, **settings):
     finally:
         daemon.kill()
         daemon.wait()
+
+
+def side_by_side(*checks):
+    """Runs checks that mostly wait at the same time. Each has its own process, and its own two ports."""
+    def run(lane, check):
+        global OPERATOR_PORT, PEER_PORT
+        OPERATOR_PORT, PEER_PORT = OPERATOR_PORT + 2 * lane, PEER_PORT + 2 * lane
+        check()
+
+    processes = [multiprocessing.get_context("fork").Process(target=run, args=pair) for pair in enumerate(checks)]
+    for process in processes:
+        process.start()
+    for process in processes:
+        process.join()
+    assert all(process.exitcode == 0 for process in processes)
 
 
 def read_log(data):
@@ -94,6 +110,11 @@ class Peer(Client):
                 return self.send(f"ack {argument}")
             assert (argument in self.routes) == {"add": False, "remove": True}[verb]
             self.routes ^= {argument}
+
+
+def connect_peer(login):
+    """Returns a connection that has sent its login, and has read nothing."""
+    return Client(PEER_PORT, login)
 
 
 def stop_at_first_line(login):

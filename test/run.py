@@ -4,7 +4,7 @@ what it pushes with Python's ipaddress module."""
 import ipaddress
 import random
 
-from harness import (PEER_PORT, Client, Operator, Peer, add_peers, ask_all, longest_ranges, read_log,
+from harness import (Operator, Peer, add_peers, ask_all, connect_peer, longest_ranges, read_log,
                      repeat_until_full, running, start, touched, wide_ranges)
 
 FAMILIES = [(ipaddress.IPv4Address, 32), (ipaddress.IPv6Address, 128)]
@@ -143,34 +143,15 @@ def check_leaking_peer():
         leaking, other = operator.add_peer("ada", "lab"), operator.add_peer("bo", "lab")
         leaked = []
         for _ in range(512):
-            leaked.append(Client(PEER_PORT, leaking))
+            leaked.append(connect_peer(leaking))
             if leaked[-1].lines.readline() == "set\n":
                 leaked[-1].send("ack 1")
         assert Peer(other).routes == {"::1/128"}
         assert Peer(leaking).routes == {"::1/128"}
 
 
-def check_stuck_peers():
-    """Many peers stop reading in the middle of a large change, while memory is limited."""
-    with running("stuck", STET_MEMORY="128M"):
-        operator = Operator()
-        assert operator.ask("set-policy lab allow") == "ok 0"
-        stuck = [Peer(operator.add_peer(f"stuck-{i}", "lab")) for i in range(40)]
-        office = f"set-policy office allow {wide_ranges('fd00', 500)}"
-        assert operator.ask(office) == "ok 0"
-        healthy = Peer(operator.add_peer("healthy", "office"))
-
-        assert operator.set_policy("lab", longest_ranges(10_000)) == "ok 40"
-        assert operator.ask(f"{office} 10.0.0.0/8") == "ok 1"
-        healthy.socket.settimeout(20)  # After 30 seconds the stuck peers may be disconnected.
-        healthy.apply("change")
-        assert "10.0.0.0/8" in healthy.routes
-        assert all(peer.lines.readline() == "change\n" for peer in stuck)
-
-
 check_restarts_when_full()
 check_leaking_peer()
-check_stuck_peers()
 
 daemon = start("largest")
 try:

@@ -1,9 +1,10 @@
 #!/usr/bin/env python3
-"""Runs the built daemon with peers that are slow or stuck in every way, while memory is limited."""
+"""Runs the built daemon with peers that read slowly or stop reading, while memory is limited."""
 import random
 import time
 
-from harness import Operator, Peer, fill_memory, running, stop_at_first_line, wide_ranges
+from harness import (Operator, Peer, connect_peer, fill_memory, longest_ranges, running, side_by_side,
+                     stop_at_first_line, wide_ranges)
 
 
 def wide(network):
@@ -31,6 +32,8 @@ def expect_smaller_by_one_range(client):
     assert all(line.startswith("remove fd00:1:") for line in removed)
 
 
+# ## A slow peer that isn't in the way gets its whole update
+
 def check_slow_peer_with_memory_to_spare():
     with running("spare", STET_MEMORY="128M"):
         operator = Operator()
@@ -57,6 +60,52 @@ def check_slow_peer_with_memory_full():
         assert operator.ask(f"set-policy more allow {wide(0)}") == "error not-saved"
         assert operator.ask("set-policy lab allow 10.0.0.0/24 exclude 10.0.0.0/25") == "ok 1"
         expect_smaller_by_one_range(bob)
+
+
+# ## Stuck peers don't block edits
+
+def check_healthy_peer_beside_a_crowd():
+    """Many peers stop reading in the middle of a large change, while memory is limited."""
+    with running("crowd", STET_MEMORY="128M"):
+        operator = Operator()
+        assert operator.ask("set-policy lab allow") == "ok 0"
+        stuck = [Peer(operator.add_peer(f"stuck-{i}", "lab")) for i in range(40)]
+        office = f"set-policy office allow {wide(0)}"
+        assert operator.ask(office) == "ok 0"
+        healthy = Peer(operator.add_peer("healthy", "office"))
+
+        assert operator.set_policy("lab", longest_ranges(10_000)) == "ok 40"
+        assert operator.ask(f"{office} 10.0.0.0/8") == "ok 1"
+        healthy.socket.settimeout(20)  # After 30 seconds the stuck peers may be disconnected.
+        healthy.apply("change")
+        assert "10.0.0.0/8" in healthy.routes
+        assert all(peer.lines.readline() == "change\n" for peer in stuck)
+
+
+def edit_beside_versions_of_one_policy(operator, names):
+    """Leaves a connection of each name in a different large update. Returns them, and their logins."""
+    for policy in ["office"] + [f"other-{i}" for i in range(25)]:
+        assert operator.ask(f"set-policy {policy} allow {wide(0)}") == "ok 0"
+    ada = Peer(operator.add_peer("ada", "office"))
+    assert operator.ask("set-policy big allow") == "ok 0"
+    logins = {name: operator.add_peer(name, "big") for name in set(names)}
+    stuck = []
+    for i, name in enumerate(names):
+        assert operator.ask(f"set-policy big allow {wide(i)}") == f"ok {len(logins)}"
+        stuck.append(stop_at_first_line(logins[name]))
+
+    before = set(ada.routes)
+    assert operator.ask(f"set-policy office allow {wide(0)} exclude fd00:1::/32") == "ok 1"
+    ada.apply("change")
+    assert ada.routes < before and len(before - ada.routes) == 190
+    return stuck, logins
+
+
+def check_cut_off_peer_gets_current_set():
+    with running("many", STET_MEMORY="128M"):
+        _, logins = edit_beside_versions_of_one_policy(Operator(), [f"eve-{i}" for i in range(16)])
+        routes = Peer(logins["eve-0"]).routes
+        assert len(routes) == 95_000 and all(route.startswith("fd0f:") for route in routes)
 
 
 # Each of these leaves a peer holding a version of a policy that has since been replaced.
@@ -121,8 +170,46 @@ def check_edits_beside_stuck_peers(data, ways, crowd):
         expect_whole_set(bob)
 
 
-check_slow_peer_with_memory_to_spare()
-check_slow_peer_with_memory_full()
-for way in WAYS:
-    check_edits_beside_stuck_peers(way.__name__, [way] * 30, crowd=0)
-check_edits_beside_stuck_peers("drawn", random.Random(1).choices(WAYS, k=40), crowd=210)
+# ## A removed peer is disconnected, however slowly it reads
+
+def is_ended(client):
+    """Reads 8 KB, unless the daemon has ended the connection."""
+    try:
+        return not client.socket.recv(8192)
+    except ConnectionResetError:
+        return True
+
+
+def check_removal_ends_every_connection():
+    with running("one", STET_MEMORY="128M"):
+        operator = Operator()
+        stuck, logins = edit_beside_versions_of_one_policy(operator, ["eve"] * 16)
+
+        # Mal acknowledges updates that are still in the system's buffers, so his session ends at once.
+        assert operator.ask(f"set-policy medium allow {wide_ranges('fd00', 8)}") == "ok 0"
+        stuck.append(stop_at_first_line(operator.add_peer("mal", "medium") + "\nack 1"))
+        assert operator.ask("remove-peer mal") == "ok"
+        stuck[-1].send("ack 2")
+
+        assert operator.ask("remove-peer eve") == "ok"
+        for _ in range(6):
+            time.sleep(10)
+            stuck = [client for client in stuck if not is_ended(client)]
+            if not stuck:
+                break
+        assert not stuck
+        assert connect_peer(logins["eve"]).lines.readline() == "error denied\n"
+
+
+def check_all_but_removal():
+    check_slow_peer_with_memory_to_spare()
+    check_slow_peer_with_memory_full()
+    check_healthy_peer_beside_a_crowd()
+    check_cut_off_peer_gets_current_set()
+    for way in WAYS:
+        check_edits_beside_stuck_peers(way.__name__, [way] * 30, crowd=0)
+    check_edits_beside_stuck_peers("drawn", random.Random(1).choices(WAYS, k=40), crowd=210)
+
+
+# A removal takes over half a minute to end a connection, so the other checks run meanwhile.
+side_by_side(check_removal_ends_every_connection, check_all_but_removal)
