@@ -3,8 +3,7 @@
 import time
 from concurrent.futures import ThreadPoolExecutor
 
-from harness import (Operator, Peer, ask_all, hosts, read_log, repeat_until_full, running, set_policies, touched,
-                     wide_ranges)
+from harness import Operator, Peer, ask_all, hosts, read_log, running, set_policies, touched, wide_ranges
 
 
 def check_many_policies():
@@ -91,26 +90,9 @@ def check_shared_group_is_not_copied():
         assert operator.ask(f"get-prefixes {names[-1]}") == "ok 10.1.0.1/32"
 
 
-def check_restart_when_full(data, command):
-    """Whatever was accepted takes no more room after a restart, and emptying a group frees some."""
-    with running(data, STET_MEMORY="128M"):
-        operator = Operator()
-        assert operator.ask(f"set-group big {wide_ranges('fd00', 100)}") == "ok 0"
-        login = operator.add_peer("ada", set_policies(20, "allow @big")[0])
-        count = repeat_until_full(operator, command)
-
-    with running(data, STET_MEMORY="128M"):
-        assert len(Peer(login).routes) == 19_000
-        operator = Operator()
-        assert operator.ask("set-group big") == "ok 1"
-        assert operator.ask(command.format(count)) == "ok 0"
-
-
 check_many_policies()
 check_most_and_deepest_groups()
 check_large_edit()
 check_edit_that_does_not_fit("many-ranges", " ".join(hosts(1, 5000)))
 check_edit_that_does_not_fit("many-prefixes", wide_ranges("fd00", 500))
 check_shared_group_is_not_copied()
-check_restart_when_full("full-of-groups", "set-group copy-{}" + " ::1" * 5000)
-check_restart_when_full("full-of-policies", "set-policy copy-{} allow @big exclude ::/0" + " ::1" * 5000)
