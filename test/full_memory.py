@@ -2,9 +2,11 @@
 """Takes access away while the built daemon's memory is full."""
 import random
 import re
+import select
 import shutil
 
-from harness import Operator, Peer, add_peers, fill_memory, hosts, longest_ranges, running, touched, wide_ranges
+from harness import (Operator, Peer, add_peers, ask_all, fill_memory, hosts, longest_ranges, running, touched,
+                     wide_ranges)
 
 
 def expect_logged(operator, data, command, reply, entry, peers=()):
@@ -83,6 +85,7 @@ def check_every_kind_of_edit(seed):
         command = "set-policy last allow 10.0.0.0/24 exclude 10.0.0.0/25"
         expect_logged(operator, data, command, "ok 1", 'policy set policy="last"', ["ada"])
         assert Peer(login).routes == {"10.0.0.128/25"}
+        assert operator.ask("move-peer ada nowhere") == "error no-such-policy"
         expect_logged(operator, data, f"move-peer ada {roomy}", "ok 1", 'peer moved peer="ada"')
         expect_logged(operator, data, "remove-peer ada", "ok", 'peer removed peer="ada"')
 
@@ -91,6 +94,26 @@ def check_every_kind_of_edit(seed):
         expect_logged(operator, data, command, "error not-saved", 'command="set-policy last"')
 
 
+def check_group_edit_past_the_limit():
+    """Its results are smaller than the old ones, but they'd take more than a sixteenth of memory."""
+    with running("limit", STET_MEMORY="64M"):
+        operator = Operator()
+        assert operator.ask("set-group g 10.0.0.0/24") == "ok 0"
+        assert set(ask_all([f"set-policy p{i} allow @g" for i in range(12_000)])) == {"ok 0"}
+        ada = Peer(operator.add_peer("ada", "p0"))
+        fill_memory(operator)
+
+        expect_logged(operator, "limit", "set-group g 10.0.0.0/25", "error not-saved", 'command="set-group g"')
+        readable, _, _ = select.select([ada.socket], [], [], 1)
+        assert not readable
+        assert operator.ask("get-group g") == operator.ask("get-prefixes p0") == "ok 10.0.0.0/24"
+
+        assert operator.ask("set-policy p0 allow 10.0.0.0/25") == "ok 1"
+        ada.apply("change")
+        assert ada.routes == {"10.0.0.0/25"}
+
+
 check_many_peers()
+check_group_edit_past_the_limit()
 for seed in range(2):
     check_every_kind_of_edit(seed)

@@ -13,26 +13,26 @@ PEER_PORT = OPERATOR_PORT + 1
 OPERATOR_TOKEN = "a-token-for-this-test-only"
 
 
-def start(data, max_files=None, **settings):
+def launch(data, max_files=None, peer_port=None, **settings):
+    """Returns the daemon's process at once. A setting of None is left out of its environment."""
     def limit_files():
         if max_files:
             resource.setrlimit(resource.RLIMIT_NOFILE, (max_files, max_files))
 
     command = [os.environ["PROGRAM"], "--operators", f"127.0.0.1:{OPERATOR_PORT}",
-               "--peers", f"127.0.0.1:{PEER_PORT}", "--data", data]
+               "--peers", f"127.0.0.1:{peer_port or PEER_PORT}", "--data", data]
     environment = {**os.environ, "OPERATOR_TOKENS": f"ann:{OPERATOR_TOKEN}", **settings}
-    daemon = subprocess.Popen(command, env=environment, stdout=subprocess.PIPE,
-                              stderr=open(f"{data}.log", "a"), preexec_fn=limit_files)
-    for _ in range(2):
-        assert daemon.stdout.readline(), "the daemon didn't start"
-    return daemon
+    return subprocess.Popen(command, env={name: value for name, value in environment.items() if value is not None},
+                            stdout=subprocess.PIPE, stderr=open(f"{data}.log", "a"), preexec_fn=limit_files)
 
 
 @contextmanager
 def running(data, **settings):
     """Starts the daemon, and kills it afterward."""
-    daemon = start(data, **settings)
+    daemon = launch(data, **settings)
     try:
+        for _ in range(2):
+            assert daemon.stdout.readline(), "the daemon didn't start"
         yield daemon
     finally:
         daemon.kill()
@@ -59,6 +59,11 @@ def read_log(data):
         return file.read()
 
 
+def log_lines(data, text):
+    """Returns the log's lines that have the text, each from that text on."""
+    return [line[line.index(text):] for line in read_log(data).splitlines() if text in line]
+
+
 def touched(log, kind):
     """Returns the "peers" or the "policies" that the log says ann's edits touched, in order."""
     return " ".join(re.findall(f'{kind} touched .* {kind}="(.*?)" operator="ann"', log)).split()
@@ -79,8 +84,8 @@ class Client:
 
 
 class Operator(Client):
-    def __init__(self, receive_buffer=None):
-        super().__init__(OPERATOR_PORT, OPERATOR_TOKEN, receive_buffer)
+    def __init__(self, receive_buffer=None, token=OPERATOR_TOKEN):
+        super().__init__(OPERATOR_PORT, token, receive_buffer)
         assert self.lines.readline() == "ok\n"
 
     def ask(self, line):

@@ -1,9 +1,32 @@
 #!/usr/bin/env python3
 """Stops and starts the built daemon."""
+import os
 import random
 from contextlib import contextmanager
 
-from harness import Operator, Peer, repeat_until_full, running, set_policies, wide_ranges
+from harness import PEER_PORT, Operator, Peer, launch, repeat_until_full, running, set_policies, wide_ranges
+
+
+def exit_code(data, **settings):
+    """Starts a daemon that should refuse to run."""
+    daemon = launch(data, **settings)
+    try:
+        return daemon.wait(30)
+    finally:
+        daemon.kill()
+
+
+def check_exit_codes():
+    assert exit_code("first", OPERATOR_TOKENS=None) == 2
+    with running("first") as daemon:
+        assert exit_code("first") == 3
+        assert exit_code("second", peer_port=PEER_PORT + 1) == 1
+        assert Operator().ask("set-policy lab allow ::1") == "ok 0"
+        daemon.terminate()
+        assert daemon.wait(10) == 0
+
+    os.truncate("first/state.1", 0)
+    assert exit_code("first") == 4
 
 
 @contextmanager
@@ -46,6 +69,8 @@ def check_full_with_groups(data, command):
         assert operator.ask("set-group big") == "ok 1"
         assert operator.ask(command.format(count)) == "ok 0"
 
+
+check_exit_codes()
 
 # Each part of a policy takes its turn at being the large one, at a size that's drawn.
 rng = random.Random(2)

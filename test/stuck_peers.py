@@ -3,7 +3,7 @@
 import random
 import time
 
-from harness import (Operator, Peer, connect_peer, fill_memory, longest_ranges, running, side_by_side,
+from harness import (Operator, Peer, connect_peer, fill_memory, log_lines, longest_ranges, running, side_by_side,
                      stop_at_first_line, wide_ranges)
 
 
@@ -108,6 +108,19 @@ def check_cut_off_peer_gets_current_set():
         assert len(routes) == 95_000 and all(route.startswith("fd0f:") for route in routes)
 
 
+def check_renamed_peer_is_cut_off_once_memory_is_full():
+    with running("renamed", STET_MEMORY="64M"):
+        operator = Operator()
+        assert operator.ask(f"set-policy big allow {wide(0)}") == "ok 0"
+        _eve = stop_at_first_line(operator.add_peer("eve", "big"))
+        assert operator.ask("rename-peer eve zoe") == "ok"
+        assert operator.ask("set-policy big allow") == "ok 1"
+        assert log_lines("renamed", "peer disconnected") == []
+
+        fill_memory(operator)
+        assert log_lines("renamed", "peer disconnected") == ['peer disconnected reason=out-of-date peer="eve"']
+
+
 # Each of these leaves a peer holding a version of a policy that has since been replaced.
 
 def stuck_in_whole_set(operator, name, number):
@@ -201,15 +214,29 @@ def check_removal_ends_every_connection():
         assert connect_peer(logins["eve"]).lines.readline() == "error denied\n"
 
 
+def check_removal_of_steady_reader_is_logged():
+    with running("steady"):
+        operator = Operator()
+        assert operator.ask(f"set-policy big allow {wide(0)}") == "ok 0"
+        eve = stop_at_first_line(operator.add_peer("eve", "big"))
+        assert operator.ask("remove-peer eve") == "ok"
+        deadline = time.monotonic() + 60
+        while not is_ended(eve):
+            time.sleep(2)
+            assert time.monotonic() < deadline
+        assert log_lines("steady", "peer disconnected") == ['peer disconnected reason=removed peer="eve"']
+
+
 def check_all_but_removal():
     check_slow_peer_with_memory_to_spare()
     check_slow_peer_with_memory_full()
     check_healthy_peer_beside_a_crowd()
     check_cut_off_peer_gets_current_set()
+    check_renamed_peer_is_cut_off_once_memory_is_full()
     for way in WAYS:
         check_edits_beside_stuck_peers(way.__name__, [way] * 30, crowd=0)
     check_edits_beside_stuck_peers("drawn", random.Random(1).choices(WAYS, k=40), crowd=210)
 
 
 # A removal takes over half a minute to end a connection, so the other checks run meanwhile.
-side_by_side(check_removal_ends_every_connection, check_all_but_removal)
+side_by_side(check_removal_ends_every_connection, check_removal_of_steady_reader_is_logged, check_all_but_removal)
