@@ -25,6 +25,12 @@ fn with_server(scenario: fn()) {
   })
 }
 
+// Starts the server after it has stopped, and signs in again.
+fn start_again() {
+  start([])
+  log_in("operator")
+}
+
 // Opens the connection afresh, as an operator.
 fn log_in(connection: Str) {
   connect_to(connection, 8090)
@@ -38,6 +44,28 @@ fn send(connection: Str, text: Str) -> Text {
 
 // Sends a command as an operator, and returns the reply without its line ending.
 fn command(line: Str) -> Text { send("operator", "{line}\n").trim_end() }
+
+// Sends each command in turn, and checks its reply.
+fn expect_replies(exchanges: [(Str, Str)]) {
+  for (line, reply) in exchanges { expect command(line) == reply }
+}
+
+// Sends two commands from two operators at once, and returns their replies.
+fn race(first: Str, second: Str) -> (Text, Text) {
+  log_in("second")
+  simulate(
+    only: [],
+    () => tasks.all(() => command(first), () => copy send("second", "{second}\n").trim_end()),
+  )
+}
+
+// Races two commands, and then sends a query. Each outcome is the three replies, for one of the two
+// orders that the commands could run in.
+fn expect_either_order(first: Str, second: Str, query: Str, outcomes: [Str]) {
+  (first_reply, second_reply) = race(first, second)
+  outcome = "{first_reply}, {second_reply}, {command(query)}"
+  expect outcome == outcomes[0] or outcome == outcomes[1]
+}
 
 // Returns the new peer's token.
 fn add_peer(name: Str, policy: Str) -> Text {
@@ -58,7 +86,36 @@ fn join(name: Str, policy: Str) -> Text {
   token
 }
 
+// Ada and Bo have policies that each depend on `inner`, which holds ::1. Returns their tokens.
+fn join_through_groups() -> (Text, Text) {
+  expect_replies([
+    ("set-group inner ::1", "ok 0"),
+    ("set-group outer @inner", "ok 0"),
+    ("set-policy lab allow @inner", "ok 0"),
+    ("set-policy office allow @outer", "ok 0"),
+  ])
+  (join("ada", "lab"), join("bo", "office"))
+}
+
 fn receive(connection: Str) -> Text { send(connection, "") }
+
+// Checks that a peer has been sent this change, and acknowledges it.
+fn expect_change(peer: Str, lines: [Str], number: Int) {
+  expect receive(peer) == "change\n{lines.join("\n")}\nend {number}\n"
+  expect send(peer, "ack {number}\n") == ""
+}
+
+// The same, for the last change of a peer that has been removed.
+fn expect_withdrawal(peer: Str, prefix: Str, number: Int) {
+  expect receive(peer) == "change\nremove {prefix}\nend {number}\n"
+  expect send(peer, "ack {number}\n") == "error denied\n"
+}
+
+// Each of these ranges takes 112 prefixes. An update for 100 of them is several times what a
+// connection holds unread.
+fn wide_ranges(count: Size) -> Text {
+  List.filled_by(count, i => "{i}::1-{i}:ffff:ffff:ffff:ffff:ffff:ffff:ffff").join(" ")
+}
 
 test "a refused command leaves the connection open, and an unknown one closes it" {
   with_server(() => {
@@ -122,8 +179,7 @@ test "the log names a change that's saved too late in a shutdown to be confirmed
     expect receive("operator") == "error maybe-saved\n"
 
     set_disk_fault(:ok)
-    start([])
-    log_in("operator")
+    start_again()
     expect command("get-prefixes lab") == "ok ::/0"
     expect since.was_logged("set-policy lab")
   })
@@ -170,8 +226,7 @@ test "a policy and its prefixes survive a power failure" {
     expect command("set-policy lab {ranges}") == "ok 0"
 
     power_loss()
-    start([])
-    log_in("operator")
+    start_again()
     expect command("get-policy lab") == "ok {ranges}"
     expect command("get-prefixes lab") == "ok 10.0.0.0/10 10.127.255.255/32 10.128.0.0/9 fd00::/8"
   })
@@ -179,12 +234,11 @@ test "a policy and its prefixes survive a power failure" {
 
 test "a policy that comes to too many prefixes is refused, and the old one stays" {
   with_server(() => {
-    expect command("set-policy lab allow ::1") == "ok 0"
-
-    // Each of these ranges takes 112 prefixes.
-    wide = List.filled_by(900, i => "{i}::1-{i}:ffff:ffff:ffff:ffff:ffff:ffff:ffff").join(" ")
-    expect command("set-policy lab allow {wide}") == "error too-many-prefixes"
-    expect command("get-prefixes lab") == "ok ::1/128"
+    expect_replies([
+      ("set-policy lab allow ::1", "ok 0"),
+      ("set-policy lab allow {wide_ranges(900)}", "error too-many-prefixes"),
+      ("get-prefixes lab", "ok ::1/128"),
+    ])
   })
 }
 
@@ -193,19 +247,23 @@ test "peers are added, moved and removed, and a policy stays while one has it" {
     expect command("add-peer ada lab") == "error no-such-policy"
     for name in ["lab", "office"] { expect command("set-policy {name} allow ::1") == "ok 0" }
     expect add_peer("bo", "lab") != add_peer("ada", "lab")
-    expect command("add-peer ada office") == "error exists"
-    expect command("move-peer cy office") == "error no-such-peer"
-    expect command("move-peer ada attic") == "error no-such-policy"
-    expect command("move-peer ada") == "error bad-arguments"
-    expect command("move-peer ada office") == "ok 0"
-    expect command("list-peers") == "ok ada=office bo=lab"
+    expect_replies([
+      ("add-peer ada office", "error exists"),
+      ("move-peer cy office", "error no-such-peer"),
+      ("move-peer ada attic", "error no-such-policy"),
+      ("move-peer ada", "error bad-arguments"),
+      ("move-peer ada office", "ok 0"),
+      ("list-peers", "ok ada=office bo=lab"),
+    ])
 
-    expect command("remove-policy lab") == "error in-use"
-    expect command("remove-peer bo") == "ok"
-    expect command("remove-peer bo") == "error no-such-peer"
-    expect command("remove-policy lab") == "ok"
-    expect command("remove-policy lab") == "error no-such-policy"
-    expect command("list-policies") == "ok office"
+    expect_replies([
+      ("remove-policy lab", "error in-use"),
+      ("remove-peer bo", "ok"),
+      ("remove-peer bo", "error no-such-peer"),
+      ("remove-policy lab", "ok"),
+      ("remove-policy lab", "error no-such-policy"),
+      ("list-policies", "ok office"),
+    ])
   })
 }
 
@@ -256,16 +314,9 @@ test "when many peers are added at once, a crash loses at most the token that wa
 test "when a policy is removed just as a peer is given it, only one of the two happens" {
   with_server(() => {
     expect command("set-policy lab allow") == "ok 0"
-    log_in("second")
-    (removed, added) = simulate(
-      only: [],
-      () => tasks.all(
-        () => command("remove-policy lab"),
-        () => send("second", "add-peer ada lab\n"),
-      ),
-    )
+    (removed, added) = race("remove-policy lab", "add-peer ada lab")
     if removed == "ok" {
-      expect added == "error no-such-policy\n"
+      expect added == "error no-such-policy"
     } else {
       expect removed == "error in-use" and command("list-peers") == "ok ada=lab"
     }
@@ -325,12 +376,12 @@ test "a change sends only what to add and remove, to only the peers with that po
     }
 
     expect command("set-policy lab allow 10.0.0.0/8 ::1 exclude 10.64.0.0/10") == "ok 2"
-    change = "change\nremove 10.0.0.0/8\nadd 10.0.0.0/10\nadd 10.128.0.0/9\nremove ::4/128\nend 2\n"
-    expect receive("ada") == change and receive("bo") == change
+    change = ["remove 10.0.0.0/8", "add 10.0.0.0/10", "add 10.128.0.0/9", "remove ::4/128"]
+    for name in ["ada", "bo"] { expect_change(name, change, 2) }
     expect receive("cy") == ""
 
     expect command("move-peer cy lab") == "ok 1"
-    expect receive("cy") == change
+    expect_change("cy", change, 2)
   })
 }
 
@@ -341,16 +392,18 @@ test "a peer whose result didn't change is sent nothing" {
     }
 
     _ = join("ada", "lab")
-    expect command("set-policy lab allow 10.0.0.128/25 10.0.0.0-10.0.0.200 exclude ::/0") == "ok 0"
-    expect command("move-peer ada office") == "ok 0"
-    expect command("set-policy lab allow ::/0") == "ok 0"
+    expect_replies([
+      ("set-policy lab allow 10.0.0.128/25 10.0.0.0-10.0.0.200 exclude ::/0", "ok 0"),
+      ("move-peer ada office", "ok 0"),
+      ("set-policy lab allow ::/0", "ok 0"),
+    ])
     wait(1h)
     expect receive("ada") == ""
 
     // It still hears of a change to the policy that it was moved to.
     log_in("operator")
     expect command("set-policy office allow") == "ok 1"
-    expect receive("ada") == "change\nremove 10.0.0.0/24\nend 2\n"
+    expect_change("ada", ["remove 10.0.0.0/24"], 2)
   })
 }
 
@@ -372,8 +425,7 @@ test "a removed peer loses its routes, and its token doesn't work for a new peer
     expect command("set-policy lab allow ::1") == "ok 0"
     token = join("ada", "lab")
     expect send("operator", "remove-peer ada\nadd-peer ada lab\n").starts_with("ok\nok ")
-    expect receive("ada") == "change\nremove ::1/128\nend 2\n"
-    expect send("ada", "ack 2\n") == "error denied\n"
+    expect_withdrawal("ada", "::1/128", 2)
     expect connect_peer("ada", token) == "error denied\n"
   })
 }
@@ -393,13 +445,12 @@ test "a peer that stops reading holds up nobody else" {
     expect command("set-policy lab allow") == "ok 0"
     for name in ["ada", "stuck"] { _ = join(name, "lab") }
 
-    // These come to 11,200 prefixes, which is several times what a connection holds unread.
-    wide = List.filled_by(100, i => "{i}::1-{i}:ffff:ffff:ffff:ffff:ffff:ffff:ffff").join(" ")
+    wide = wide_ranges(100)
     expect command("set-policy lab allow {wide}") == "ok 2"
     expect receive("ada").lines().size == 11_202
     expect send("ada", "ack 2\n") == ""
     expect command("set-policy lab allow {wide} 10.0.0.0/8") == "ok 2"
-    expect receive("ada") == "change\nadd 10.0.0.0/8\nend 3\n"
+    expect_change("ada", ["add 10.0.0.0/8"], 3)
   })
 }
 
@@ -452,7 +503,7 @@ test "a peer that has long been silent still gets its full time to acknowledge" 
     expect send("ada", "ack 2\n") == "change\nadd ::1/128\nend 2\n"
     wait(1m)
     expect command("set-policy lab allow") == "ok 1"
-    expect receive("ada") == "change\nremove ::1/128\nend 3\n"
+    expect_change("ada", ["remove ::1/128"], 3)
   })
 }
 
@@ -473,7 +524,8 @@ test "each of a peer's connections is kept up to date by itself" {
 
 // What a peer does with a new connection, once it has been sent its set.
 type Habit = acknowledge | ignore | hang_up
-data Opening { peer: PeerName, habit: Habit }
+type Opener = ada | bo
+data Opening { peer: Opener, habit: Habit }
 type Openings = List<Opening> where it.size <= 12
 
 test "a peer keeps just its 16 newest connections, whatever it or another peer does" (
@@ -481,9 +533,9 @@ test "a peer keeps just its 16 newest connections, whatever it or another peer d
 ) {
   with_server(() => {
     expect command("set-policy lab allow") == "ok 0"
-    peer_tokens = Map.of(PeerName.all, peer => (peer, add_peer(peer.name, "lab")))
+    peer_tokens = Map.of(Opener.all, peer => (peer, add_peer(peer.name, "lab")))
     first_openings = List.filled(15, Opening { peer: :ada, habit: :acknowledge })
-    var kept = List<(PeerName, Text)>(), displaced = List<Text>()
+    var kept = List<(Opener, Text)>(), displaced = List<Text>()
     for at, opening in first_openings + openings {
       Opening { peer, habit } = opening
       connection = "connection-{at}"
@@ -547,8 +599,7 @@ test "a removed peer that reads its last change is told if it doesn't acknowledg
 
 test "a removed peer is disconnected within a minute, whatever it reads or acknowledges" {
   with_server(() => {
-    // These come to 11,200 prefixes, which is several times what a connection holds unread.
-    wide = List.filled_by(100, i => "{i}::1-{i}:ffff:ffff:ffff:ffff:ffff:ffff:ffff").join(" ")
+    wide = wide_ranges(100)
     expect command("set-policy lab allow") == "ok 0"
     token = join("ada", "lab")
     expect command("set-policy lab allow {wide}") == "ok 1"
@@ -657,11 +708,6 @@ test "whatever fails, a peer that was confirmed as moved or removed stays so" {
 
 // ## Groups
 
-// Sends each command in turn, and checks its reply.
-fn expect_replies(exchanges: [(Str, Str)]) {
-  for (line, reply) in exchanges { expect command(line) == reply }
-}
-
 test "groups are set, read and removed, and survive a power failure" {
   with_server(() => {
     expect_replies([
@@ -673,8 +719,7 @@ test "groups are set, read and removed, and survive a power failure" {
     ])
 
     power_loss()
-    start([])
-    log_in("operator")
+    start_again()
     expect_replies([
       ("list-groups", "ok all empty lab site"),
       ("get-group lab", "ok fd00::/64 10.0.0.0/24 10.0.0.9"),
@@ -730,12 +775,6 @@ test "a group counts each time that it's written, and the one that would be too 
   })
 }
 
-// Checks that a peer has been sent this change, and acknowledges it.
-fn expect_change(peer: Str, lines: [Str], number: Int) {
-  expect receive(peer) == "change\n{lines.join("\n")}\nend {number}\n"
-  expect send(peer, "ack {number}\n") == ""
-}
-
 test "one edit to a group reaches every policy and peer that depends on it" {
   with_server(() => {
     expect_replies([
@@ -782,8 +821,7 @@ test "one edit to a group reaches every policy and peer that depends on it" {
     expect receive("ada") == "" and receive("bob") == ""
 
     kill()
-    start([])
-    log_in("operator")
+    start_again()
     expect command("list-groups") == "ok all blocked lab"
     expect connect_peer("cy", cy_token) == "set\nadd 10.0.1.128/25\nend 1\n"
     expect send("cy", "ack 1\n") == ""
@@ -852,17 +890,6 @@ test "the log names a group edit's operator, and just the policies and peers tha
   })
 }
 
-// Ada and Bo have policies that each depend on `inner`, which holds ::1. Returns their tokens.
-fn join_through_groups() -> (Text, Text) {
-  expect_replies([
-    ("set-group inner ::1", "ok 0"),
-    ("set-group outer @inner", "ok 0"),
-    ("set-policy lab allow @inner", "ok 0"),
-    ("set-policy office allow @outer", "ok 0"),
-  ])
-  (join("ada", "lab"), join("bo", "office"))
-}
-
 test "whatever fails, a group edit reaches every policy or none" {
   with_server(() => {
     (ada_token, bo_token) = join_through_groups()
@@ -890,21 +917,11 @@ test "a group edit that can't be saved changes nothing, and isn't pushed" {
   })
 }
 
-// Sends two commands from two operators at once, and returns their replies.
-fn race(first: Str, second: Str) -> (Text, Text) {
-  log_in("second")
-  simulate(
-    only: [],
-    () => tasks.all(() => command(first), () => copy send("second", "{second}\n").trim_end()),
-  )
-}
-
 test "when two operators edit groups and policies at once, it's as if one had gone first" {
   with_server(() => {
     _ = join_through_groups()
     for name in ["a", "b"] { expect command("set-group {name}") == "ok 0" }
 
-    // Each outcome is the two replies and then the office's prefixes, for one of the two orders.
     (first, second, outcomes) = each(
       (
         "set-group inner ::2",
@@ -932,9 +949,7 @@ test "when two operators edit groups and policies at once, it's as if one had go
         ["ok, error no-such-group, ok ::1/128", "error in-use, ok 1, ok"],
       ),
     )
-    (first_reply, second_reply) = race(first, second)
-    outcome = "{first_reply}, {second_reply}, {command("get-prefixes office")}"
-    expect outcome == outcomes[0] or outcome == outcomes[1]
+    expect_either_order(first, second, "get-prefixes office", outcomes)
   })
 }
 
@@ -987,8 +1002,7 @@ test "a renamed peer keeps its token and its policy, and its old name is free" {
     expect command("list-peers") == "ok ada=guest bob=staff zoe=staff"
 
     kill()
-    start([])
-    log_in("operator")
+    start_again()
     expect command("list-peers") == "ok ada=guest bob=staff zoe=staff"
     staff_set = "set\nadd 10.0.0.128/25\nadd fd00::/64\nend 1\n"
     expect connect_peer("zoe", first_token) == staff_set
@@ -1020,7 +1034,6 @@ test "when two operators edit peers at once, a rename comes wholly before or aft
     for name in ["lab", "office"] { expect command("set-policy {name} allow") == "ok 0" }
     _ = (add_peer("ada", "lab"), add_peer("bo", "office"))
 
-    // Each outcome is the two replies and then the peers, for one of the two orders.
     (second, outcomes) = each(
       (
         "rename-peer bo zoe",
@@ -1042,9 +1055,7 @@ test "when two operators edit peers at once, a rename comes wholly before or aft
         ["ok, error no-such-peer, ok bo=office zoe=lab", "error no-such-peer, ok, ok bo=office"],
       ),
     )
-    (first_reply, second_reply) = race("rename-peer ada zoe", second)
-    outcome = "{first_reply}, {second_reply}, {command("list-peers")}"
-    expect outcome == outcomes[0] or outcome == outcomes[1]
+    expect_either_order("rename-peer ada zoe", second, "list-peers", outcomes)
   })
 }
 
@@ -1064,8 +1075,7 @@ test "a connected peer is sent nothing when it's renamed, and only its own chang
     expect command("move-peer zoe office") == "ok 1"
     expect_change("ada", ["remove ::4/128", "add ::3/128"], 3)
     expect command("remove-peer zoe") == "ok"
-    expect receive("ada") == "change\nremove ::3/128\nend 4\n"
-    expect send("ada", "ack 4\n") == "error denied\n"
+    expect_withdrawal("ada", "::3/128", 4)
   })
 }
 
@@ -1165,9 +1175,12 @@ test "with memory full, two operators who edit at once get what they would if on
   with_server(() => {
     _ = join_through_groups()
     runtime.simulate_memory_shortage(true)
-    (first_reply, second_reply) = race("set-group inner ::2", "set-policy office allow ::1")
-    outcome = "{first_reply}, {second_reply}, {command("get-prefixes office")}"
-    expect outcome == "ok 2, ok 1, ok ::1/128" or outcome == "ok 1, ok 0, ok ::1/128"
+    expect_either_order(
+      "set-group inner ::2",
+      "set-policy office allow ::1",
+      "get-prefixes office",
+      ["ok 2, ok 1, ok ::1/128", "ok 1, ok 0, ok ::1/128"],
+    )
   })
 }
 
@@ -1182,8 +1195,7 @@ test "with memory full, an edit that's saved is logged even if its operator or t
     send_sigterm()
 
     set_disk_fault(:ok)
-    start([])
-    log_in("operator")
+    start_again()
     expect command("get-prefixes lab") == "ok"
     names = ["policy", "lab", `operator="ann"`]
     expect since.log_lines().any(logged => names.all(name => logged.contains(name)))
@@ -1401,8 +1413,7 @@ fn Model.act(edit self, action: Action) {
     :reconnect(name) => @connect(name)
     :lose_power => {
       power_loss()
-      start([])
-      log_in("operator")
+      start_again()
       for name in PeerName.all { @connect(name) }
     }
   }
