@@ -10,6 +10,8 @@ with scenarios
 
 const operator_token = "0123456789abcdef-ann"
 
+// ## Helpers
+
 // Starts the server, signs in on the connection that `command` uses, and runs `scenario`.
 fn with_server(scenario: fn()) {
   settings = [
@@ -117,37 +119,7 @@ fn wide_ranges(count: Size) -> Text {
   List.filled_by(count, i => "{i}::1-{i}:ffff:ffff:ffff:ffff:ffff:ffff:ffff").join(" ")
 }
 
-test "a refused command leaves the connection open, and an unknown one closes it" {
-  with_server(() => {
-    expect command("set-policy lab allow 10.0.0.1/8") == "error bad-range"
-    expect command("set-policy lab allow 10.0.0.0/8") == "ok 0"
-
-    reply = write_bytes("operator", "help\nset-policy lab allow\n", 1s)
-    expect reply.bytes() == "error unknown-command\n"
-    expect reply.is_closed()
-  })
-}
-
-test "a change that can't be saved is refused" {
-  with_server(() => {
-    set_disk_fault(:full)
-    expect command("set-policy lab allow ::/0") == "error not-saved"
-    set_disk_fault(:ok)
-    expect command("set-policy lab allow ::/0") == "ok 0"
-  })
-}
-
-test "a shutdown doesn't wait for an idle operator or peer, or for an acknowledgment" {
-  with_server(() => {
-    expect command("set-policy lab allow") == "ok 0"
-    _ = join("ada", "lab")
-    _ = connect_peer("bo", add_peer("bo", "lab"))
-    since = checkpoint()
-    send_sigterm()
-    expect since.exit_codes() == [0]
-    expect checkpoint().at - since.at < 1000
-  })
-}
+// ## Signing in
 
 test "nothing runs without an operator's token" {
   with_server(() => {
@@ -159,54 +131,117 @@ test "nothing runs without an operator's token" {
   })
 }
 
-test "the log says who changed a policy, and never has their token" {
+test "a token only works for its own peer, and gives no operator's rights" {
   with_server(() => {
-    since = checkpoint()
-    log_in("second")
-    expect send("second", "set-policy lab allow ::/0\n") == "ok 0\n"
-    expect since.was_logged(`policy set policy="lab" prefixes=1 touched=0 operator="ann"`)
-    expect since.places_reached(operator_token) == []
+    expect command("set-policy lab allow ::/0") == "ok 0"
+    (token, _) = (add_peer("ada", "lab"), add_peer("bo", "lab"))
+    for name in ["bo", "nobody", "ADA"] { expect connect_peer(name, token) == "error denied\n" }
+    for wrong in ["", operator_token] { expect connect_peer("ada", wrong) == "error denied\n" }
+    expect send("stranger", "login {token}\n") == "error denied\n"
+
+    _ = connect_peer("ada", token)
+    expect send("ada", "ack 1\nset-policy lab allow\n") == "error unexpected\n"
+    expect command("get-prefixes lab") == "ok ::/0"
   })
 }
 
-test "the log names a change that's saved too late in a shutdown to be confirmed" {
+test "every character of a peer's token counts" {
+  with_server(() => {
+    expect command("set-policy lab allow ::/0") == "ok 0"
+    token = add_peer("ada", "lab")
+    for wrong in ["x{token[1..]}", "{token[..31]}x", "{token[..31]}", "{token}0"] {
+      expect connect_peer("ada", wrong) == "error denied\n"
+    }
+  })
+}
+
+test "a peer's token is neither saved nor logged" {
+  with_server(() => {
+    since = checkpoint()
+    expect command("set-policy lab allow") == "ok 0"
+    token = add_peer("ada", "lab")
+    expect token.size == 32
+    expect count_writes_containing(token) == 0 and since.places_reached(token) == []
+  })
+}
+
+// Returns all that Ada and a stranger are sent, in a world with or without Bo and his policy.
+fn seen_by_outsiders(has_bo: Bool) -> List<Text> {
+  var seen = List<Text>()
   with_server(() => {
     expect command("set-policy lab allow ::1") == "ok 0"
-    since = checkpoint()
-    set_disk_fault(:slow(5s))
-    expect command("set-policy lab allow ::/0") == ""
-    send_sigterm()
-    expect receive("operator") == "error maybe-saved\n"
+    token = join("ada", "lab")
+    if has_bo {
+      expect command("set-policy vault allow 10.9.0.0/16") == "ok 0"
+      _ = join("bo", "vault")
+      expect command("set-policy vault allow 10.8.0.0/16") == "ok 1"
+    }
 
-    set_disk_fault(:ok)
-    start_again()
-    expect command("get-prefixes lab") == "ok ::/0"
-    expect since.was_logged("set-policy lab")
+    seen.push(receive("ada"))
+    expect command("set-policy lab allow ::2") == "ok 1"
+    seen.push(receive("ada"))
+    seen.push(send("ada", "get-prefixes vault\n"))
+    seen.push(connect_peer("ada", token))
+    for guess in [token, "short", ""] { seen.push(connect_peer("bo", guess)) }
+    seen.push(send("stranger", "login {token}\nlist-peers\n"))
+  })
+
+  seen
+}
+
+test "neither a peer nor a stranger can tell that another peer or its policy exists" {
+  expect seen_by_outsiders(true) == seen_by_outsiders(false)
+}
+
+test "a client has 10 seconds to sign in, and an operator may be silent for 10 minutes" {
+  with_server(() => {
+    connect_to("silent", each(7000, 8090))
+    expect not write_bytes("silent", "", 9s).is_closed()
+    expect write_bytes("silent", "", 2s).is_closed()
+
+    expect command("list-peers") == "ok"
+    expect not write_bytes("operator", "", 598s).is_closed()
+    expect write_bytes("operator", "", 4s).is_closed()
   })
 }
 
-test "every edit that may have been saved has a log line with its operator and all of its names" {
-  with_server(() => {
-    expect command("set-group spare") == "ok 0"
-    for name in ["lab", "office"] { expect command("set-policy {name} allow") == "ok 0" }
-    _ = add_peer("ada", "lab")
-    line = each(
-      "set-policy lab allow ::1",
-      "remove-policy office",
-      "add-peer cy lab",
-      "move-peer ada office",
-      "rename-peer ada zoe",
-      "remove-peer ada",
-      "set-group blocked",
-      "remove-group spare",
-    )
-    is_confirmed = each(true, false)
-    if not is_confirmed { set_disk_fault(:error) }
+// ## Lines and commands
 
-    since = checkpoint()
-    expect command(line).starts_with(if is_confirmed { "ok" } else { "error maybe-saved" })
-    names = line.trim_suffix(" allow ::1").words().list()[1..] + [`operator="ann"`]
-    expect since.log_lines().any(logged => names.all(name => logged.contains(name)))
+test "a refused command leaves the connection open, and an unknown one closes it" {
+  with_server(() => {
+    expect command("set-policy lab allow 10.0.0.1/8") == "error bad-range"
+    expect command("set-policy lab allow 10.0.0.0/8") == "ok 0"
+
+    reply = write_bytes("operator", "help\nset-policy lab allow\n", 1s)
+    expect reply.bytes() == "error unknown-command\n"
+    expect reply.is_closed()
+  })
+}
+
+test "a connection is closed after a line that's too long, isn't text or isn't the ack that's due" {
+  with_server(() => {
+    expect command("set-policy lab allow") == "ok 0"
+    _ = join("ada", "lab")
+    _ = connect_peer("bo", add_peer("bo", "lab"))
+    for (connection, line, reason) in [
+      ("ada", concat(["ack 1\n"]), "unexpected"),
+      ("bo", concat(["a".repeat(257), "\n"]), "too-long"),
+      ("operator", concat(["get-policy ", [u8(0xff)], "\n"]), "unknown-command"),
+    ] {
+      reply = write_bytes(connection, line, 1s)
+      expect reply.bytes() == "error {reason}\n" and reply.is_closed()
+    }
+  })
+}
+
+test "a command may take up to 1 MiB, wherever its words and its line ending fall" {
+  with_server(() => {
+    size = each(8_191, 8_192, 8_193, 8_200, 16_384, 1 << 20, (1 << 20) + 1)
+    line = "allow 10.0.0.0/8".pad_start(size - "set-policy lab".size)
+    reply = send("operator", "set-policy lab{line}{each("\n", "\r\n")}")
+    expect reply == if size <= 1 << 20 { "ok 0\n" } else { "error too-long\n" }
+    log_in("operator")
+    expect (command("get-prefixes lab") == "ok 10.0.0.0/8") == (size <= 1 << 20)
   })
 }
 
@@ -216,19 +251,6 @@ test "a policy whose line was cut off isn't saved without its exclusions" {
     close("operator")
     wait(1s)
     expect stored_rows("policies").is_empty()
-  })
-}
-
-test "a policy and its prefixes survive a power failure" {
-  with_server(() => {
-    ranges = "allow fd00::/8 10.0.0.0/8 exclude 10.64.0.0-10.127.255.254"
-    expect command("get-policy lab") == "error no-such-policy"
-    expect command("set-policy lab {ranges}") == "ok 0"
-
-    power_loss()
-    start_again()
-    expect command("get-policy lab") == "ok {ranges}"
-    expect command("get-prefixes lab") == "ok 10.0.0.0/10 10.127.255.255/32 10.128.0.0/9 fd00::/8"
   })
 }
 
@@ -267,50 +289,6 @@ test "peers are added, moved and removed, and a policy stays while one has it" {
   })
 }
 
-test "the log names every peer whose prefixes a change touched, and no other" {
-  with_server(() => {
-    for name in ["lab", "office"] { expect command("set-policy {name} allow ::/0") == "ok 0" }
-    members = List.filled_by(17, i => "{i}-".pad_end(64, 'x'))
-    for name in members { _ = add_peer(name, "lab") }
-    _ = add_peer("outsider", "office")
-
-    since = checkpoint()
-    expect command("set-policy lab allow ::/1 8000::/1") == "ok 0"
-    expect not since.was_logged("peers touched")
-    expect command("set-policy lab allow ::/1") == "ok 17"
-    expect members.all(name => since.was_logged(name)) and not since.was_logged("outsider")
-    expect command("move-peer outsider lab") == "ok 1"
-    expect since.was_logged(`peer moved peer="outsider" policy="lab" touched=1`)
-  })
-}
-
-test "a peer's token is neither saved nor logged" {
-  with_server(() => {
-    since = checkpoint()
-    expect command("set-policy lab allow") == "ok 0"
-    token = add_peer("ada", "lab")
-    expect token.size == 32
-    expect count_writes_containing(token) == 0 and since.places_reached(token) == []
-  })
-}
-
-test "when many peers are added at once, a crash loses at most the token that was being saved" {
-  with_server(() => {
-    expect command("set-policy lab allow") == "ok 0"
-    set_disk_fault(:slow(1s))
-    var replies = send("operator", List.filled_by(20, i => "add-peer {i} lab\n").join(""))
-    wait(5s)
-    kill()
-    replies.add(receive("operator"))
-
-    set_disk_fault(:ok)
-    start([])
-    saved = stored_rows("peers").size
-    expect 3 <= saved < 20
-    expect replies.count("ok ") >= saved - 1
-  })
-}
-
 test "when a policy is removed just as a peer is given it, only one of the two happens" {
   with_server(() => {
     expect command("set-policy lab allow") == "ok 0"
@@ -322,6 +300,8 @@ test "when a policy is removed just as a peer is given it, only one of the two h
     }
   })
 }
+
+// ## Pushing updates
 
 test "a peer gets its whole set each time that it connects, even if that's empty" {
   with_server(() => {
@@ -335,33 +315,6 @@ test "a peer gets its whole set each time that it connects, even if that's empty
     expect connect_peer("ada", token) == whole_set
     expect send("ada", "ack 1\n") == ""
     expect connect_peer("ada", token) == whole_set
-  })
-}
-
-test "a token only works for its own peer, and gives no operator's rights" {
-  with_server(() => {
-    expect command("set-policy lab allow ::/0") == "ok 0"
-    (token, _) = (add_peer("ada", "lab"), add_peer("bo", "lab"))
-    for name in ["bo", "nobody", "ADA"] { expect connect_peer(name, token) == "error denied\n" }
-    for wrong in ["", operator_token] { expect connect_peer("ada", wrong) == "error denied\n" }
-    expect send("stranger", "login {token}\n") == "error denied\n"
-
-    _ = connect_peer("ada", token)
-    expect send("ada", "ack 1\nset-policy lab allow\n") == "error unexpected\n"
-    expect command("get-prefixes lab") == "ok ::/0"
-  })
-}
-
-test "a peer that doesn't acknowledge its set is disconnected, and one that does may stay silent" {
-  with_server(() => {
-    expect command("set-policy lab allow") == "ok 0"
-    for name in ["ada", "bo", "cy"] { _ = connect_peer(name, add_peer(name, "lab")) }
-    expect send("ada", "ack 1\n") == ""
-    expect send("bo", "ack 2\n") == "error unexpected\n"
-    wait(30s)
-    expect receive("cy") == "error no-ack\n"
-    wait(1h)
-    expect not write_bytes("ada", "", 1s).is_closed()
   })
 }
 
@@ -420,40 +373,6 @@ test "changes that are made before a peer acknowledges reach it as one, or not a
   })
 }
 
-test "a removed peer loses its routes, and its token doesn't work for a new peer of that name" {
-  with_server(() => {
-    expect command("set-policy lab allow ::1") == "ok 0"
-    token = join("ada", "lab")
-    expect send("operator", "remove-peer ada\nadd-peer ada lab\n").starts_with("ok\nok ")
-    expect_withdrawal("ada", "::1/128", 2)
-    expect connect_peer("ada", token) == "error denied\n"
-  })
-}
-
-test "a change that can't be saved isn't pushed" {
-  with_server(() => {
-    expect command("set-policy lab allow ::1") == "ok 0"
-    _ = join("ada", "lab")
-    set_disk_fault(:full)
-    expect command("set-policy lab allow ::/0") == "error not-saved"
-    expect receive("ada") == ""
-  })
-}
-
-test "a peer that stops reading holds up nobody else" {
-  with_server(() => {
-    expect command("set-policy lab allow") == "ok 0"
-    for name in ["ada", "stuck"] { _ = join(name, "lab") }
-
-    wide = wide_ranges(100)
-    expect command("set-policy lab allow {wide}") == "ok 2"
-    expect receive("ada").lines().size == 11_202
-    expect send("ada", "ack 2\n") == ""
-    expect command("set-policy lab allow {wide} 10.0.0.0/8") == "ok 2"
-    expect_change("ada", ["add 10.0.0.0/8"], 3)
-  })
-}
-
 test "when two operators set a policy while its peer connects, the peer ends with the one that's saved" {
   with_server(() => {
     expect command("set-policy lab allow ::1") == "ok 0"
@@ -476,19 +395,18 @@ test "when two operators set a policy while its peer connects, the peer ends wit
   })
 }
 
-// This runs many times, each with a different fault inside `simulate`: a crash, a power loss, a
-// full disk or a failed sync, at each write and sync in turn.
-test "whatever fails, a policy that was confirmed or pushed is kept, and any other is whole or absent" {
-  with_server(() => {
-    expect command("set-policy lab allow ::1") == "ok 0"
-    token = join("ada", "lab")
-    (reply, pushed) =
-      simulate(() => (command("set-policy lab allow ::/126 exclude ::/127"), receive("ada")))
+// ## A peer's connections
 
-    whole_set = connect_peer("ada", token)
-    was_saved = whole_set == "set\nadd ::2/127\nend 1\n"
-    was_dropped = whole_set == "set\nadd ::1/128\nend 1\n"
-    expect was_saved or (was_dropped and reply != "ok 1" and pushed == "")
+test "a peer that doesn't acknowledge its set is disconnected, and one that does may stay silent" {
+  with_server(() => {
+    expect command("set-policy lab allow") == "ok 0"
+    for name in ["ada", "bo", "cy"] { _ = connect_peer(name, add_peer(name, "lab")) }
+    expect send("ada", "ack 1\n") == ""
+    expect send("bo", "ack 2\n") == "error unexpected\n"
+    wait(30s)
+    expect receive("cy") == "error no-ack\n"
+    wait(1h)
+    expect not write_bytes("ada", "", 1s).is_closed()
   })
 }
 
@@ -504,6 +422,20 @@ test "a peer that has long been silent still gets its full time to acknowledge" 
     wait(1m)
     expect command("set-policy lab allow") == "ok 1"
     expect_change("ada", ["remove ::1/128"], 3)
+  })
+}
+
+test "a peer that stops reading holds up nobody else" {
+  with_server(() => {
+    expect command("set-policy lab allow") == "ok 0"
+    for name in ["ada", "stuck"] { _ = join(name, "lab") }
+
+    wide = wide_ranges(100)
+    expect command("set-policy lab allow {wide}") == "ok 2"
+    expect receive("ada").lines().size == 11_202
+    expect send("ada", "ack 2\n") == ""
+    expect command("set-policy lab allow {wide} 10.0.0.0/8") == "ok 2"
+    expect_change("ada", ["add 10.0.0.0/8"], 3)
   })
 }
 
@@ -560,6 +492,18 @@ test "a peer keeps just its 16 newest connections, whatever it or another peer d
 
     for connection in displaced { expect write_bytes(connection, "", 100ms).is_closed() }
     for (_, connection) in kept { expect not write_bytes(connection, "", 100ms).is_closed() }
+  })
+}
+
+// ## Removing a peer
+
+test "a removed peer loses its routes, and its token doesn't work for a new peer of that name" {
+  with_server(() => {
+    expect command("set-policy lab allow ::1") == "ok 0"
+    token = join("ada", "lab")
+    expect send("operator", "remove-peer ada\nadd-peer ada lab\n").starts_with("ok\nok ")
+    expect_withdrawal("ada", "::1/128", 2)
+    expect connect_peer("ada", token) == "error denied\n"
   })
 }
 
@@ -623,70 +567,71 @@ test "a removed peer is disconnected within a minute, whatever it reads or ackno
   })
 }
 
-test "a client has 10 seconds to sign in, and an operator may be silent for 10 minutes" {
-  with_server(() => {
-    connect_to("silent", each(7000, 8090))
-    expect not write_bytes("silent", "", 9s).is_closed()
-    expect write_bytes("silent", "", 2s).is_closed()
+// ## Saving, crashes and shutdowns
 
-    expect command("list-peers") == "ok"
-    expect not write_bytes("operator", "", 598s).is_closed()
-    expect write_bytes("operator", "", 4s).is_closed()
+test "a change that can't be saved is refused" {
+  with_server(() => {
+    set_disk_fault(:full)
+    expect command("set-policy lab allow ::/0") == "error not-saved"
+    set_disk_fault(:ok)
+    expect command("set-policy lab allow ::/0") == "ok 0"
   })
 }
 
-test "a connection is closed after a line that's too long, isn't text or isn't the ack that's due" {
+test "a change that can't be saved isn't pushed" {
+  with_server(() => {
+    expect command("set-policy lab allow ::1") == "ok 0"
+    _ = join("ada", "lab")
+    set_disk_fault(:full)
+    expect command("set-policy lab allow ::/0") == "error not-saved"
+    expect receive("ada") == ""
+  })
+}
+
+test "a policy and its prefixes survive a power failure" {
+  with_server(() => {
+    ranges = "allow fd00::/8 10.0.0.0/8 exclude 10.64.0.0-10.127.255.254"
+    expect command("get-policy lab") == "error no-such-policy"
+    expect command("set-policy lab {ranges}") == "ok 0"
+
+    power_loss()
+    start_again()
+    expect command("get-policy lab") == "ok {ranges}"
+    expect command("get-prefixes lab") == "ok 10.0.0.0/10 10.127.255.255/32 10.128.0.0/9 fd00::/8"
+  })
+}
+
+test "when many peers are added at once, a crash loses at most the token that was being saved" {
   with_server(() => {
     expect command("set-policy lab allow") == "ok 0"
-    _ = join("ada", "lab")
-    _ = connect_peer("bo", add_peer("bo", "lab"))
-    for (connection, line, reason) in [
-      ("ada", concat(["ack 1\n"]), "unexpected"),
-      ("bo", concat(["a".repeat(257), "\n"]), "too-long"),
-      ("operator", concat(["get-policy ", [u8(0xff)], "\n"]), "unknown-command"),
-    ] {
-      reply = write_bytes(connection, line, 1s)
-      expect reply.bytes() == "error {reason}\n" and reply.is_closed()
-    }
+    set_disk_fault(:slow(1s))
+    var replies = send("operator", List.filled_by(20, i => "add-peer {i} lab\n").join(""))
+    wait(5s)
+    kill()
+    replies.add(receive("operator"))
+
+    set_disk_fault(:ok)
+    start([])
+    saved = stored_rows("peers").size
+    expect 3 <= saved < 20
+    expect replies.count("ok ") >= saved - 1
   })
 }
 
-test "every character of a peer's token counts" {
-  with_server(() => {
-    expect command("set-policy lab allow ::/0") == "ok 0"
-    token = add_peer("ada", "lab")
-    for wrong in ["x{token[1..]}", "{token[..31]}x", "{token[..31]}", "{token}0"] {
-      expect connect_peer("ada", wrong) == "error denied\n"
-    }
-  })
-}
-
-// Returns all that Ada and a stranger are sent, in a world with or without Bo and his policy.
-fn seen_by_outsiders(has_bo: Bool) -> List<Text> {
-  var seen = List<Text>()
+// This runs many times, each with a different fault inside `simulate`: a crash, a power loss, a
+// full disk or a failed sync, at each write and sync in turn.
+test "whatever fails, a policy that was confirmed or pushed is kept, and any other is whole or absent" {
   with_server(() => {
     expect command("set-policy lab allow ::1") == "ok 0"
     token = join("ada", "lab")
-    if has_bo {
-      expect command("set-policy vault allow 10.9.0.0/16") == "ok 0"
-      _ = join("bo", "vault")
-      expect command("set-policy vault allow 10.8.0.0/16") == "ok 1"
-    }
+    (reply, pushed) =
+      simulate(() => (command("set-policy lab allow ::/126 exclude ::/127"), receive("ada")))
 
-    seen.push(receive("ada"))
-    expect command("set-policy lab allow ::2") == "ok 1"
-    seen.push(receive("ada"))
-    seen.push(send("ada", "get-prefixes vault\n"))
-    seen.push(connect_peer("ada", token))
-    for guess in [token, "short", ""] { seen.push(connect_peer("bo", guess)) }
-    seen.push(send("stranger", "login {token}\nlist-peers\n"))
+    whole_set = connect_peer("ada", token)
+    was_saved = whole_set == "set\nadd ::2/127\nend 1\n"
+    was_dropped = whole_set == "set\nadd ::1/128\nend 1\n"
+    expect was_saved or (was_dropped and reply != "ok 1" and pushed == "")
   })
-
-  seen
-}
-
-test "neither a peer nor a stranger can tell that another peer or its policy exists" {
-  expect seen_by_outsiders(true) == seen_by_outsiders(false)
 }
 
 test "whatever fails, a peer that was confirmed as moved or removed stays so" {
@@ -703,6 +648,88 @@ test "whatever fails, a peer that was confirmed as moved or removed stays so" {
     opening = connect_peer("ada", token)
     was_dropped = opening == "set\nadd ::1/128\nend 1\n"
     expect opening == changed or (was_dropped and reply != confirmation and pushed == "")
+  })
+}
+
+test "a shutdown doesn't wait for an idle operator or peer, or for an acknowledgment" {
+  with_server(() => {
+    expect command("set-policy lab allow") == "ok 0"
+    _ = join("ada", "lab")
+    _ = connect_peer("bo", add_peer("bo", "lab"))
+    since = checkpoint()
+    send_sigterm()
+    expect since.exit_codes() == [0]
+    expect checkpoint().at - since.at < 1000
+  })
+}
+
+// ## The log
+
+test "the log says who changed a policy, and never has their token" {
+  with_server(() => {
+    since = checkpoint()
+    log_in("second")
+    expect send("second", "set-policy lab allow ::/0\n") == "ok 0\n"
+    expect since.was_logged(`policy set policy="lab" prefixes=1 touched=0 operator="ann"`)
+    expect since.places_reached(operator_token) == []
+  })
+}
+
+test "the log names every peer whose prefixes a change touched, and no other" {
+  with_server(() => {
+    for name in ["lab", "office"] { expect command("set-policy {name} allow ::/0") == "ok 0" }
+    members = List.filled_by(17, i => "{i}-".pad_end(64, 'x'))
+    for name in members { _ = add_peer(name, "lab") }
+    _ = add_peer("outsider", "office")
+
+    since = checkpoint()
+    expect command("set-policy lab allow ::/1 8000::/1") == "ok 0"
+    expect not since.was_logged("peers touched")
+    expect command("set-policy lab allow ::/1") == "ok 17"
+    expect members.all(name => since.was_logged(name)) and not since.was_logged("outsider")
+    expect command("move-peer outsider lab") == "ok 1"
+    expect since.was_logged(`peer moved peer="outsider" policy="lab" touched=1`)
+  })
+}
+
+test "the log names a change that's saved too late in a shutdown to be confirmed" {
+  with_server(() => {
+    expect command("set-policy lab allow ::1") == "ok 0"
+    since = checkpoint()
+    set_disk_fault(:slow(5s))
+    expect command("set-policy lab allow ::/0") == ""
+    send_sigterm()
+    expect receive("operator") == "error maybe-saved\n"
+
+    set_disk_fault(:ok)
+    start_again()
+    expect command("get-prefixes lab") == "ok ::/0"
+    expect since.was_logged("set-policy lab")
+  })
+}
+
+test "every edit that may have been saved has a log line with its operator and all of its names" {
+  with_server(() => {
+    expect command("set-group spare") == "ok 0"
+    for name in ["lab", "office"] { expect command("set-policy {name} allow") == "ok 0" }
+    _ = add_peer("ada", "lab")
+    line = each(
+      "set-policy lab allow ::1",
+      "remove-policy office",
+      "add-peer cy lab",
+      "move-peer ada office",
+      "rename-peer ada zoe",
+      "remove-peer ada",
+      "set-group blocked",
+      "remove-group spare",
+    )
+    is_confirmed = each(true, false)
+    if not is_confirmed { set_disk_fault(:error) }
+
+    since = checkpoint()
+    expect command(line).starts_with(if is_confirmed { "ok" } else { "error maybe-saved" })
+    names = line.trim_suffix(" allow ::1").words().list()[1..] + [`operator="ann"`]
+    expect since.log_lines().any(logged => names.all(name => logged.contains(name)))
   })
 }
 
@@ -1199,17 +1226,6 @@ test "with memory full, an edit that's saved is logged even if its operator or t
     expect command("get-prefixes lab") == "ok"
     names = ["policy", "lab", `operator="ann"`]
     expect since.log_lines().any(logged => names.all(name => logged.contains(name)))
-  })
-}
-
-test "a command may take up to 1 MiB, wherever its words and its line ending fall" {
-  with_server(() => {
-    size = each(8_191, 8_192, 8_193, 8_200, 16_384, 1 << 20, (1 << 20) + 1)
-    line = "allow 10.0.0.0/8".pad_start(size - "set-policy lab".size)
-    reply = send("operator", "set-policy lab{line}{each("\n", "\r\n")}")
-    expect reply == if size <= 1 << 20 { "ok 0\n" } else { "error too-long\n" }
-    log_in("operator")
-    expect (command("get-prefixes lab") == "ok 10.0.0.0/8") == (size <= 1 << 20)
   })
 }
 
