@@ -783,6 +783,20 @@ test "a group can't contain itself, directly or through others" {
   })
 }
 
+test "of several faults in a group or a policy, the first in NOTES.md's order is reported" {
+  with_server(() => {
+    many = " ::1".repeat(10_001)
+    expect_replies([
+      ("set-group a @a @nope 10.0.0.1/8", "error bad-range"),
+      ("set-group a @nope @a{many}", "error loop"),
+      ("set-group a @nope{many}", "error no-such-group"),
+      ("set-policy a allow @nope{many}", "error too-many-ranges"),
+      ("list-groups", "ok"),
+      ("list-policies", "ok"),
+    ])
+  })
+}
+
 test "a group counts each time that it's written, and the one that would be too large is named" {
   with_server(() => {
     expect_replies([
@@ -894,6 +908,29 @@ test "a policy that stops naming a group no longer follows it, even if they shar
       ("set-group lab ::2", "ok 0"),
       ("get-policy lab", "ok allow ::3 exclude"),
       ("get-prefixes lab", "ok ::3/128"),
+    ])
+  })
+}
+
+test "a policy reads back as it was written after a restart, whether or not it names a group" {
+  with_server(() => {
+    written = "allow 10.0.0.128/25 10.0.0.0-10.0.0.255 10.0.0.7/32 exclude 10.0.0.0/25"
+    expect_replies([
+      ("set-group g ::9", "ok 0"),
+      ("set-policy plain {written}", "ok 0"),
+      ("set-policy mixed {written} @g", "ok 0"),
+    ])
+    _ = add_peer("ada", "plain")
+    expect command("move-peer ada mixed") == "ok 0"
+
+    kill()
+    start_again()
+    read_back = "ok allow 10.0.0.128/25 10.0.0.0/24 10.0.0.7 exclude 10.0.0.0/25"
+    expect_replies([
+      ("get-policy plain", read_back),
+      ("get-policy mixed", "{read_back} @g"),
+      ("get-prefixes plain", "ok 10.0.0.128/25"),
+      ("get-prefixes mixed", "ok 10.0.0.128/25"),
     ])
   })
 }
