@@ -4,51 +4,48 @@ import ./names { Name }
 import ./ranges { means_range }
 import ./refusal { Refusal }
 
-pub type Command =
-  | set_policy(name: Name, allowed: List<Item>, excluded: List<Item>)
+pub type Command = query(Query) | edit(Edit)
+
+pub type Query =
   | get_policy(Name)
   | get_prefixes(Name)
-  | remove_policy(Name)
   | list_policies
+  | list_peers
+  | get_group(Name)
+  | get_uses(Name)
+  | list_groups
+
+pub type Edit =
+  | set_policy(name: Name, allowed: List<Item>, excluded: List<Item>)
+  | remove_policy(Name)
   | add_peer(name: Name, policy: Name)
   | move_peer(name: Name, policy: Name)
   | rename_peer(name: Name, new_name: Name)
   | remove_peer(Name)
-  | list_peers
   | set_group(name: Name, items: List<Item>)
-  | get_group(Name)
-  | get_uses(Name)
   | remove_group(Name)
-  | list_groups
 
 // Returns the command's word and names, without any items.
-pub fn Command.summary(self) -> Text {
+pub fn Edit.summary(self) -> Text {
   match self {
     :set_policy(name, _, _) => "set-policy {name}"
-    :get_policy(name) => "get-policy {name}"
-    :get_prefixes(name) => "get-prefixes {name}"
     :remove_policy(name) => "remove-policy {name}"
-    :list_policies => "list-policies"
     :add_peer(name, policy) => "add-peer {name} {policy}"
     :move_peer(name, policy) => "move-peer {name} {policy}"
     :rename_peer(name, new_name) => "rename-peer {name} {new_name}"
     :remove_peer(name) => "remove-peer {name}"
-    :list_peers => "list-peers"
     :set_group(name, _) => "set-group {name}"
-    :get_group(name) => "get-group {name}"
-    :get_uses(name) => "get-uses {name}"
     :remove_group(name) => "remove-group {name}"
-    :list_groups => "list-groups"
   }
 }
 
 pub fn parse(line: [u8]) -> Command {
   claim if succeeds {
-    (result is :set_policy(_, _, _)) == (line.word_list().first() == "set-policy")
+    (result is :edit(:set_policy(_, _, _))) == (line.word_list().first() == "set-policy")
   }
 
   // No word of a policy is dropped, misread or put on the wrong side of `exclude`.
-  claim if succeeds and result is :set_policy(name, allowed, excluded) {
+  claim if succeeds and result is :edit(:set_policy(name, allowed, excluded)) {
     words = line.word_list()
     words.size >= 3
       and words[0] == "set-policy"
@@ -60,21 +57,21 @@ pub fn parse(line: [u8]) -> Command {
   text = line.utf8() else fail Refusal.unknown_command
   words = text.words().list()
   match words {
-    ["set-policy", name, "allow", ..] => parse_set_policy(parse_name(name), words[3..])
-    ["get-policy", name] => :get_policy(parse_name(name))
-    ["get-prefixes", name] => :get_prefixes(parse_name(name))
-    ["remove-policy", name] => :remove_policy(parse_name(name))
-    ["list-policies"] => :list_policies
-    ["add-peer", name, policy] => :add_peer(parse_name(name), parse_name(policy))
-    ["move-peer", name, policy] => :move_peer(parse_name(name), parse_name(policy))
-    ["rename-peer", name, new_name] => :rename_peer(parse_name(name), parse_name(new_name))
-    ["remove-peer", name] => :remove_peer(parse_name(name))
-    ["list-peers"] => :list_peers
-    ["set-group", name, ..] => :set_group(parse_name(name), parse_items(words[2..]))
-    ["get-group", name] => :get_group(parse_name(name))
-    ["get-uses", name] => :get_uses(parse_name(name))
-    ["remove-group", name] => :remove_group(parse_name(name))
-    ["list-groups"] => :list_groups
+    ["set-policy", name, "allow", ..] => :edit(parse_set_policy(parse_name(name), words[3..]))
+    ["get-policy", name] => :query(:get_policy(parse_name(name)))
+    ["get-prefixes", name] => :query(:get_prefixes(parse_name(name)))
+    ["remove-policy", name] => :edit(:remove_policy(parse_name(name)))
+    ["list-policies"] => :query(:list_policies)
+    ["add-peer", name, policy] => :edit(:add_peer(parse_name(name), parse_name(policy)))
+    ["move-peer", name, policy] => :edit(:move_peer(parse_name(name), parse_name(policy)))
+    ["rename-peer", name, new_name] => :edit(:rename_peer(parse_name(name), parse_name(new_name)))
+    ["remove-peer", name] => :edit(:remove_peer(parse_name(name)))
+    ["list-peers"] => :query(:list_peers)
+    ["set-group", name, ..] => :edit(:set_group(parse_name(name), parse_items(words[2..])))
+    ["get-group", name] => :query(:get_group(parse_name(name)))
+    ["get-uses", name] => :query(:get_uses(parse_name(name)))
+    ["remove-group", name] => :edit(:remove_group(parse_name(name)))
+    ["list-groups"] => :query(:list_groups)
     ["set-policy" | "get-policy" | "get-prefixes" | "remove-policy" | "list-policies", ..]
       | ["add-peer" | "move-peer" | "rename-peer" | "remove-peer" | "list-peers", ..]
       | ["set-group" | "get-group" | "get-uses" | "remove-group" | "list-groups", ..] =>
@@ -102,7 +99,7 @@ spec fn means_item(word: [u8], item: Item) -> Bool {
 }
 
 // `words` is what follows `allow`.
-fn parse_set_policy(name: Name, words: [Str]) -> Command {
+fn parse_set_policy(name: Name, words: [Str]) -> Edit {
   (allowed, excluded) = match words.find("exclude") {
     some(at) => (words[..at], words[at + 1..])
     none => (words, words[..0])

@@ -2,11 +2,11 @@ fn range(text: Str) -> Item { :range(ranges.parse(text) else panic("not a range"
 
 test "ranges before `exclude` are allowed, and those after it are excluded" {
   expect parse("set-policy lab allow 10.0.0.0/8 ::/0  exclude 10.1.0.0/16")
-    == :set_policy("lab", [range("10.0.0.0/8"), range("::/0")], [range("10.1.0.0/16")])
-  expect parse("set-policy lab allow ::1") == :set_policy("lab", [range("::1")], [])
-  expect parse("set-policy lab allow") == :set_policy("lab", [], [])
+    == :edit(:set_policy("lab", [range("10.0.0.0/8"), range("::/0")], [range("10.1.0.0/16")]))
+  expect parse("set-policy lab allow ::1") == :edit(:set_policy("lab", [range("::1")], []))
+  expect parse("set-policy lab allow") == :edit(:set_policy("lab", [], []))
   expect parse("set-policy lab allow @exclude exclude ::1 @lab")
-    == :set_policy("lab", [:group("exclude")], [range("::1"), :group("lab")])
+    == :edit(:set_policy("lab", [:group("exclude")], [range("::1"), :group("lab")]))
 }
 
 test "a malformed policy is refused" {
@@ -27,8 +27,8 @@ test "a policy may have 10,000 ranges in all" {
 
 test "a group's items are ranges and other groups" {
   expect parse("set-group all @lab ::1 @exclude")
-    == :set_group("all", [:group("lab"), range("::1"), :group("exclude")])
-  expect parse("set-group all") == :set_group("all", [])
+    == :edit(:set_group("all", [:group("lab"), range("::1"), :group("exclude")]))
+  expect parse("set-group all") == :edit(:set_group("all", []))
 }
 
 test "a malformed group command is refused" {

@@ -8,12 +8,13 @@ import system
 import tasks
 import server/config
 import server/mailbox
-import ./actions { Unfit }
 import ./audit
-import ./commands { Command }
+import ./commands { Edit }
 import ./deliveries
+import ./edits { Unfit }
 import ./lines { Line }
 import ./memory
+import ./queries
 import ./refusal { OverLimit, Refusal }
 import ./replies { Reply }
 
@@ -81,13 +82,16 @@ fn attempt(request: Request) -> Outcome {
   }
 
   command = commands.parse(request.line.bytes()) catch fault { return :answered(:refused(fault)) }
-  if request.line.is_query() { return run(request.operator, command) }
-  audit.log_if_stopped(request.operator, command.summary(), () => run(request.operator, command))
+  match command {
+    :query(query) => :answered(Answer.ok(queries.reply_to(query)) catch fault { :refused(fault) })
+    :edit(asked) =>
+      audit.log_if_stopped(request.operator, asked.summary(), () => run(request.operator, asked))
+  }
 }
 
-fn run(operator: Str, command: Command) -> Outcome {
+fn run(operator: Str, command: Edit) -> Outcome {
   with Log = audit.naming(operator) {
-    Outcome.answered(:ok(actions.run(command, memory.room()))) catch failure {
+    Outcome.answered(:ok(edits.make(command, memory.room()))) catch failure {
       match failure {
         Refusal(fault) => :answered(:refused(fault))
         OverLimit(over) => :answered(:over_limit(over))

@@ -11,11 +11,12 @@ import server/config
 import server/listener
 import server/mailbox
 import server/saved_state
-import ./actions
 import ./deliveries
 import ./editor
+import ./edits
 import ./operators
 import ./peers
+import ./queries
 import ./refusal { Refusal }
 import ./state { database }
 import ./updates
@@ -32,8 +33,9 @@ claim before editor.answer inside operators.handle_connection {
 }
 
 claim never uses mailbox.call except [editor.answer]
-claim never uses actions.run except [editor.answer, editor.serve]
-claim never uses saved_state.Database.change except [actions.run]
+claim never uses queries.reply_to except [editor.answer, editor.serve]
+claim never uses edits.make except [editor.answer, editor.serve]
+claim never uses saved_state.Database.change except [edits.make]
 claim never uses saved_state.Database.write
 
 // There's no way to send an update but the one that's proved in peers.stet.

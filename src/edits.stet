@@ -1,10 +1,10 @@
-// Carries out an operator's command. A change only succeeds once it's safely on disk.
+// Makes an operator's edit. It only succeeds once it's safely on disk.
 import error
 import logging
 import server/rules
 import server/saved_state
 import ./audit
-import ./commands { Command }
+import ./commands { Edit }
 import ./items { are_ranges, Definition, Items, plain_ranges }
 import ./names { Name }
 import ./policies { Policy }
@@ -17,9 +17,9 @@ import ./tokens
 pub data Unfit { command: Text, reason: LogLine, may_change_routes: Bool }
 
 // An edit's results may take `room` bytes beside the old ones, until they're saved.
-pub fn run(command: Command, room: Int) -> Reply {
+pub fn make(command: Edit, room: Int) -> Reply {
   // A change is only confirmed once the store has said that it's on disk.
-  claim if succeeds and not is_query(command) { saved_state.Database.change returned _ }
+  claim if succeeds { saved_state.Database.change returned _ }
 
   // What's changed is what the command asked for.
   claim before State.set_policy(_, name, policy) {
@@ -52,8 +52,6 @@ pub fn run(command: Command, room: Int) -> Reply {
       :remove_peer(_) => State.remove_peer returned _
       :set_group(_, _) => State.set_group returned _
       :remove_group(_) => State.remove_group returned _
-      :get_policy(_) | :get_prefixes(_) | :list_policies | :list_peers => true
-      :get_group(_) | :get_uses(_) | :list_groups => true
     }
   }
 
@@ -76,14 +74,11 @@ pub fn run(command: Command, room: Int) -> Reply {
       audit.log_policy_change(name, policy, touched)
       :words(["{touched.peer_count()}"])
     }
-    :get_policy(name) => :definition(database.state().definition(name))
-    :get_prefixes(name) => :prefixes(database.state().policy(name))
     :remove_policy(name) => {
       save(command, (state, _) => state.remove_policy(name))
       logging.info("policy removed", [("policy", "{name}")])
       :words([])
     }
-    :list_policies => :policies(database.state())
     :add_peer(name, policy) => {
       token = tokens.generate()
       peer = Peer { policy, token_hash: tokens.hash(token) }
@@ -115,7 +110,6 @@ pub fn run(command: Command, room: Int) -> Reply {
       logging.info("peer removed", [("peer", "{name}")])
       :words([])
     }
-    :list_peers => :peers(database.state())
     :set_group(name, list) => {
       items = Frozen.of(Items(list))
       touched = save(command, (state, tx) => {
@@ -127,28 +121,16 @@ pub fn run(command: Command, room: Int) -> Reply {
       audit.log_group_change(name, touched)
       :words(["{touched.peer_count()}"])
     }
-    :get_group(name) => :items(database.state().groups.items(name))
-    :get_uses(name) => {
-      state = database.state()
-      _ = state.groups.items(name)  // This refuses a group that doesn't exist.
-      :uses(state, name)
-    }
     :remove_group(name) => {
       save(command, (state, _) => state.remove_group(name))
       logging.info("group removed", [("group", "{name}")])
       :words([])
     }
-    :list_groups => :groups(database.state())
   }
 }
 
-spec fn is_query(command: Command) -> Bool {
-  command is :get_policy(_) | :get_prefixes(_) | :list_policies | :list_peers
-    or command is :get_group(_) | :get_uses(_) | :list_groups
-}
-
 fn save_policy<E: Copy + Owned>(
-  command: Command,
+  command: Edit,
   name: Name,
   room: Int,
   set: pure fn(edit State) -> Touched fails E uses nothing,
@@ -164,7 +146,7 @@ fn save_policy<E: Copy + Owned>(
 
 // Runs `apply` on a draft of the State, and waits until its edits are on disk.
 fn save<T: Copy + Owned, E: Copy + Owned>(
-  command: Command,
+  command: Edit,
   apply: pure fn(edit State, edit saved_state.Tx) -> T fails E | NoRoom uses nothing,
 ) -> T {
   (database.change(rules.no_caller(), (state, tx) => apply(edit state, edit tx)) catch NoRoom(_) {
@@ -176,7 +158,7 @@ fn save<T: Copy + Owned, E: Copy + Owned>(
   }
 }
 
-fn unfit(command: Command, reason: LogLine) -> Unfit {
+fn unfit(command: Edit, reason: LogLine) -> Unfit {
   may_change_routes = match command {
     :set_policy(name, _, _) => database.state().has_policy(name)
     :set_group(name, _) => database.state().groups.exists(name)
