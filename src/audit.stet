@@ -1,6 +1,7 @@
-// Writes the log's lines about an edit that touches many policies or peers, or isn't confirmed.
+// Writes the log's lines about an edit, whether or not it was saved.
 import logging
 import ./names { Name }
+import ./outcomes { Outcome }
 import ./policies { Policy }
 import ./state { Touched }
 
@@ -33,7 +34,26 @@ fn log_stopped(operator: Str, command: Str) {
   }
 }
 
-pub fn log_policy_change(name: Name, policy: Policy, touched: Touched) {
+pub fn log_saved(outcome: Outcome) {
+  match outcome {
+    :policy_set(name, policy, touched) => log_policy_change(name, policy, touched)
+    :policy_removed(name) => logging.info("policy removed", [("policy", "{name}")])
+    :peer_added(name, policy) =>
+      logging.info("peer added", [("peer", "{name}"), ("policy", "{policy}")])
+    :peer_moved(name, policy, is_touched) => logging.info("peer moved", [
+      ("peer", "{name}"),
+      ("policy", "{policy}"),
+      ("touched", "{Int(is_touched)}"),
+    ])
+    :peer_renamed(name, new_name) =>
+      logging.info("peer renamed", [("peer", "{name}"), ("to", "{new_name}")])
+    :peer_removed(name) => logging.info("peer removed", [("peer", "{name}")])
+    :group_set(name, touched) => log_group_change(name, touched)
+    :group_removed(name) => logging.info("group removed", [("group", "{name}")])
+  }
+}
+
+fn log_policy_change(name: Name, policy: Policy, touched: Touched) {
   logging.info("policy set", [
     ("policy", "{name}"),
     ("prefixes", "{policy.prefix_count()}"),
@@ -43,7 +63,7 @@ pub fn log_policy_change(name: Name, policy: Policy, touched: Touched) {
   log_peers(("policy", "{name}"), touched)
 }
 
-pub fn log_group_change(name: Name, touched: Touched) {
+fn log_group_change(name: Name, touched: Touched) {
   logging.info("group set", [
     ("group", "{name}"),
     ("policies", "{touched.policies.size}"),

@@ -1,12 +1,12 @@
 // Makes an operator's edit. It only succeeds once it's safely on disk.
 import error
-import logging
 import server/rules
 import server/saved_state
 import ./audit
 import ./commands { Edit }
-import ./items { are_ranges, Definition, Items, plain_ranges }
+import ./items { are_ranges, Definition, Item, Items, plain_ranges }
 import ./names { Name }
+import ./outcomes { Outcome }
 import ./policies { Policy }
 import ./refusal
 import ./replies { Reply }
@@ -56,105 +56,90 @@ pub fn make(command: Edit, room: Int) -> Reply {
   }
 
   match command {
-    :set_policy(name, allowed, excluded) => {
-      (touched, policy) = match (plain_ranges(allowed), plain_ranges(excluded)) {
-        (some(allowed_ranges), some(excluded_ranges)) => {
-          plain = Frozen.of(Policy.limited(allowed_ranges, excluded_ranges))
-          prove are_ranges(allowed, plain.allowed) and are_ranges(excluded, plain.excluded)
-          save_policy(command, name, room, state => state.set_policy(name, plain))
-        }
-
-        // This one is worked out inside its change, where no group can be edited meanwhile.
-        else => {
-          definition = Frozen.of(Definition { allowed: Items(allowed), excluded: Items(excluded) })
-          save_policy(command, name, room, state => state.define_policy(name, definition))
-        }
-      }
-
-      audit.log_policy_change(name, policy, touched)
-      :words(["{touched.peer_count()}"])
-    }
-    :remove_policy(name) => {
-      save(command, (state, _) => state.remove_policy(name))
-      logging.info("policy removed", [("policy", "{name}")])
-      :words([])
-    }
+    :set_policy(name, allowed, excluded) => set_policy(command, name, allowed, excluded, room)
+    :remove_policy(name) => save(command, state => {
+      state.remove_policy(name)
+      :policy_removed(name)
+    })
     :add_peer(name, policy) => {
       token = tokens.generate()
       peer = Peer { policy, token_hash: tokens.hash(token) }
-      save(command, (state, _) => state.add_peer(name, peer))
-      logging.info("peer added", [("peer", "{name}"), ("policy", "{policy}")])
+      _ = save(command, state => {
+        state.add_peer(name, peer)
+        :peer_added(name, policy)
+      })
+
       :words([token])
     }
-    :move_peer(name, policy) => {
-      is_touched = save(command, (state, tx) => {
-        tx.allow_when_full()
-        state.move_peer(name, policy)
-      })
-
-      touched = if is_touched { 1 } else { 0 }
-      logging.info("peer moved", [
-        ("peer", "{name}"),
-        ("policy", "{policy}"),
-        ("touched", "{touched}"),
-      ])
-      :words(["{touched}"])
-    }
-    :rename_peer(name, new_name) => {
-      save(command, (state, _) => state.rename_peer(name, new_name))
-      logging.info("peer renamed", [("peer", "{name}"), ("to", "{new_name}")])
-      :words([])
-    }
-    :remove_peer(name) => {
-      save(command, (state, _) => state.remove_peer(name))
-      logging.info("peer removed", [("peer", "{name}")])
-      :words([])
-    }
+    :move_peer(name, policy) =>
+      save(command, state => :peer_moved(name, policy, state.move_peer(name, policy)))
+    :rename_peer(name, new_name) => save(command, state => {
+      state.rename_peer(name, new_name)
+      :peer_renamed(name, new_name)
+    })
+    :remove_peer(name) => save(command, state => {
+      state.remove_peer(name)
+      :peer_removed(name)
+    })
     :set_group(name, list) => {
       items = Frozen.of(Items(list))
-      touched = save(command, (state, tx) => {
-        found = state.set_group(name, items, room)
-        if found.adds_no_prefixes() { tx.allow_when_full() }
-        found
-      })
-
-      audit.log_group_change(name, touched)
-      :words(["{touched.peer_count()}"])
+      save(command, state => :group_set(name, state.set_group(name, items, room)))
     }
-    :remove_group(name) => {
-      save(command, (state, _) => state.remove_group(name))
-      logging.info("group removed", [("group", "{name}")])
-      :words([])
-    }
+    :remove_group(name) => save(command, state => {
+      state.remove_group(name)
+      :group_removed(name)
+    })
   }
 }
 
-fn save_policy<E: Copy + Owned>(
-  command: Edit,
-  name: Name,
-  room: Int,
-  set: pure fn(edit State) -> Touched fails E uses nothing,
-) -> (Touched, Frozen<Policy>) {
-  save(command, (state, tx) => {
-    touched = set(edit state)
-    policy = state.policy(name)
-    if policy.memory_to_save() > room { fail NoRoom {} }
-    if touched.adds_no_prefixes() { tx.allow_when_full() }
-    (touched, policy)
+fn set_policy(command: Edit, name: Name, allowed: [Item], excluded: [Item], room: Int) -> Reply {
+  if plain_ranges(allowed) is some(allowed_ranges)
+      and plain_ranges(excluded) is some(excluded_ranges) {
+    plain = Frozen.of(Policy.limited(allowed_ranges, excluded_ranges))
+    prove are_ranges(allowed, plain.allowed) and are_ranges(excluded, plain.excluded)
+    return save(command, state => {
+      touched = state.set_policy(name, plain)
+      policy_outcome(state, name, touched, room)
+    })
+  }
+
+  // This one is worked out inside its change, where no group can be edited meanwhile.
+  definition = Frozen.of(Definition { allowed: Items(allowed), excluded: Items(excluded) })
+  save(command, state => {
+    touched = state.define_policy(name, definition)
+    policy_outcome(state, name, touched, room)
   })
 }
 
-// Runs `apply` on a draft of the State, and waits until its edits are on disk.
-fn save<T: Copy + Owned, E: Copy + Owned>(
+// Fails if the policy that has just been set doesn't fit.
+fn policy_outcome(state: State, name: Name, take touched: Touched, room: Int) -> Outcome {
+  policy = state.policy(name)
+  if policy.memory_to_save() > room { fail NoRoom {} }
+  :policy_set(name, policy, touched)
+}
+
+// Runs `apply` on a draft of the State, waits until that's on disk, and logs what it did.
+fn save<E: Copy + Owned>(
   command: Edit,
-  apply: pure fn(edit State, edit saved_state.Tx) -> T fails E | NoRoom uses nothing,
-) -> T {
-  (database.change(rules.no_caller(), (state, tx) => apply(edit state, edit tx)) catch NoRoom(_) {
+  apply: pure fn(edit State) -> Outcome fails E | NoRoom uses nothing,
+) -> Reply {
+  outcome = (database.change(rules.no_caller(), (state, tx) => {
+    drafted = apply(edit state)
+    if drafted.may_use_reserve() { tx.allow_when_full() }
+    drafted
+  }) catch NoRoom(_) {
     fail unfit(command, "its results don't fit in memory")
   }) catch error.Error(failure) {
     if failure.cause is :no_memory and failure.had_no_effect() { fail unfit(command, "{failure}") }
     audit.log_unsaved(command.summary(), "{failure}")
     fail refusal.unsaved(failure.had_no_effect())
+  }
+
+  audit.log_saved(outcome)
+  match outcome {
+    :policy_set(_, _, touched) | :group_set(_, touched) => :words(["{touched.peer_count()}"])
+    :peer_moved(_, _, is_touched) => :words(["{Int(is_touched)}"])
+    else => :words([])
   }
 }
 
