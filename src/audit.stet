@@ -21,11 +21,15 @@ unique type PendingEdit { operator: Text, command: Text } cleanup log_stopped(op
 
 // If the task is stopped during `make_edit`, that may be between the save and its lines, so this
 // logs the command. Don't call it under a `with Log`, where the runtime may skip the cleanup.
-pub fn log_if_stopped<T: Owned>(operator: Str, command: Str, make_edit: fn() -> T) -> T {
+pub fn log_if_stopped<T: Owned, E>(operator: Str, command: Str, make_edit: fn() -> T fails E) -> T {
   pending = PendingEdit { operator, command }
-  outcome = make_edit()
+  reply = make_edit() catch failure {
+    pending.cancel_cleanup()
+    fail failure
+  }
+
   pending.cancel_cleanup()
-  outcome
+  reply
 }
 
 fn log_stopped(operator: Str, command: Str) {

@@ -1,6 +1,7 @@
 import sim
 import system
 import tasks
+import ./refusal { Refusal }
 
 shared type Recorder { lines: List<Text> = [] }
 
@@ -10,17 +11,23 @@ Recorder is Log {
   fn record(edit self, record: system.LogRecord) { @lines.push("{record}") }
 }
 
-test "an edit that's stopped is logged with its operator, and one that ends isn't"
+type Ending = succeeded | refused | stopped
+
+test "an edit that's stopped is logged with its operator, and one that succeeds or fails isn't"
     with Log = Recorder {} {
   sim.allow_panics(1)
-  is_stopped = each(true, false)
+  ending = each(Ending.all)
   tasks.isolated(() => log_if_stopped("ann", "set-policy lab", () => {
     with Log = naming("ann") {
-      if is_stopped { panic("this stands for any stop") }
+      match ending {
+        :succeeded => {}
+        :refused => fail Refusal.in_use
+        :stopped => panic("this stands for any stop")
+      }
     }
   })) catch _ {}
 
   expect Log.lines.count(
     line => line.contains(`command="set-policy lab"`) and line.contains(`operator="ann"`)
-  ) == Int(is_stopped)
+  ) == Int(ending is :stopped)
 }

@@ -1,4 +1,5 @@
-// Chooses which task runs a command.
+// Chooses which task runs a command. Either way, `attempt` parses it and hands it to queries.stet
+// or edits.stet.
 //
 // A connection usually makes its own edits, so that they share syncs, a shutdown can stop a long
 // one, and a panic ends only that edit. But when memory is short, the runtime may stop a connection
@@ -9,13 +10,13 @@ import tasks
 import server/config
 import server/mailbox
 import ./audit
-import ./commands { Edit }
+import ./commands
 import ./deliveries
-import ./edits { Unfit }
+import ./edits
 import ./lines { Line }
 import ./memory
 import ./queries
-import ./refusal { OverLimit, Refusal }
+import ./refusal { NoRoom, OverLimit, Refusal }
 import ./replies { Reply }
 
 pub data Request { operator: Text, line: Line }
@@ -25,26 +26,24 @@ pub type Answer = ok(Reply) | refused(Refusal) | over_limit(OverLimit)
 pub shared port Editor = mailbox.Mailbox<Request, Answer>
 
 pub fn answer(request: Request) -> Answer {
-  if request.line.is_query() or not memory.is_short() {
-    if try_on_connection(request) is some(given) { return given }
-  }
+  if not request.line.is_query() and memory.is_short() { return ask_editor(request) }
 
-  mailbox.call(Editor, request) catch failure { :refused(refusal.unsaved(failure.had_no_effect())) }
+  // A group edit may need any amount of memory, so it isn't held to the connection's limit.
+  limits = tasks.Limits { memory: system.no_limit }
+  tasks.isolated(limits, count_nested: false, () => attempt(request)) catch failure {
+    match failure {
+      NoRoom(_) => ask_editor(request)
+      tasks.StopReport(stop) => if stop.reason is :memory and not stop.had_side_effect {
+        ask_editor(request)
+      } else {
+        :refused(refusal.unsaved(not stop.had_side_effect))
+      }
+    }
+  }
 }
 
-// Returns none if nothing was done, for lack of memory. A group edit may need any amount, so it
-// isn't held to the connection's limit.
-fn try_on_connection(request: Request) -> Answer? {
-  outcome = tasks.isolated(
-    tasks.Limits { memory: system.no_limit },
-    count_nested: false,
-    () => attempt(request),
-  ) catch stop {
-    if stop.reason is :memory and not stop.had_side_effect { return none }
-    return :refused(refusal.unsaved(not stop.had_side_effect))
-  }
-
-  if outcome is :answered(given) { given } else { none }
+fn ask_editor(request: Request) -> Answer {
+  mailbox.call(Editor, request) catch failure { :refused(refusal.unsaved(failure.had_no_effect())) }
 }
 
 // Runs the editor until it's canceled.
@@ -53,50 +52,44 @@ pub fn serve() { mailbox.serve(Editor, request => answer_as_editor(request)) }
 fn answer_as_editor(request: Request) -> Answer {
   if not config.has_memory_for_growth() { _ = deliveries.cut_off_outdated() }
   loop {
-    match attempt(request) {
-      :answered(given) => return given
-      :unfit(unfit) => if not make_room(unfit) {
-        with Log = audit.naming(request.operator) { audit.log_unsaved(unfit.command, unfit.reason) }
-        return :refused(:not_saved)
+    return attempt(request) catch no_room {
+      if make_room(no_room) { continue }
+      with Log = audit.naming(request.operator) {
+        audit.log_unsaved(no_room.command, no_room.reason)
       }
+
+      :refused(:not_saved)
     }
   }
 }
 
 // A peer whose update is up to date is only cut off as a last resort, and not for an addition that
 // would be refused anyway.
-fn make_room(unfit: Unfit) -> Bool {
+fn make_room(no_room: NoRoom) -> Bool {
   deliveries.cut_off_outdated()
-    or deliveries.cut_off_all(freed => unfit.may_change_routes or memory.has_spare_without(freed))
+    or deliveries.cut_off_all(freed => no_room.may_change_routes or memory.has_spare_without(freed))
 }
 
-type Outcome = answered(Answer) | unfit(Unfit)
+// Parses the line and runs its command, in whichever task this is.
+fn attempt(request: Request) -> Answer fails NoRoom {
+  Request { operator, line } = request
+  if line.memory_to_parse() > memory.room() {
+    fail NoRoom { reason: "its line doesn't fit in memory" }
+  }
 
-fn attempt(request: Request) -> Outcome {
-  if request.line.memory_to_parse() > memory.room() {
-    return :unfit(Unfit {
-      command: "",
-      reason: "its line doesn't fit in memory",
-      may_change_routes: true,
+  command = commands.parse(line.bytes()) catch fault { return :refused(fault) }
+  reply = match command {
+    :query(query) => queries.reply_to(query)
+    :edit(asked) => audit.log_if_stopped(operator, asked.summary(), () => {
+      with Log = audit.naming(operator) { edits.make(asked, memory.room()) }
     })
-  }
-
-  command = commands.parse(request.line.bytes()) catch fault { return :answered(:refused(fault)) }
-  match command {
-    :query(query) => :answered(Answer.ok(queries.reply_to(query)) catch fault { :refused(fault) })
-    :edit(asked) =>
-      audit.log_if_stopped(request.operator, asked.summary(), () => run(request.operator, asked))
-  }
-}
-
-fn run(operator: Str, command: Edit) -> Outcome {
-  with Log = audit.naming(operator) {
-    Outcome.answered(:ok(edits.make(command, memory.room()))) catch failure {
-      match failure {
-        Refusal(fault) => :answered(:refused(fault))
-        OverLimit(over) => :answered(:over_limit(over))
-        Unfit(unfit) => :unfit(unfit)
-      }
+  } catch failure {
+    match failure {
+      Refusal(fault) => return :refused(fault)
+      OverLimit(over) => return :over_limit(over)
+      NoRoom(no_room) => fail no_room
     }
   }
+
+  :ok(reply)
 }

@@ -5,16 +5,14 @@ import server/saved_state
 import ./audit
 import ./commands { Edit }
 import ./items { are_ranges, Definition, Item, Items, plain_ranges }
+import ./memory
 import ./names { Name }
 import ./outcomes { Outcome }
 import ./policies { Policy }
-import ./refusal
+import ./refusal { NoRoom }
 import ./replies { Reply }
-import ./state { database, NoRoom, Peer, State, Touched }
+import ./state { database, Peer, State, Touched }
 import ./tokens
-
-// An edit that wasn't made, for lack of memory.
-pub data Unfit { command: Text, reason: LogLine, may_change_routes: Bool }
 
 // An edit's results may take `room` bytes beside the old ones, until they're saved.
 pub fn make(command: Edit, room: Int) -> Reply {
@@ -114,7 +112,7 @@ fn set_policy(command: Edit, name: Name, allowed: [Item], excluded: [Item], room
 // Fails if the policy that has just been set doesn't fit.
 fn policy_outcome(state: State, name: Name, take touched: Touched, room: Int) -> Outcome {
   policy = state.policy(name)
-  if policy.memory_to_save() > room { fail NoRoom {} }
+  memory.check_results_fit(policy.memory_to_save(), room)
   :policy_set(name, policy, touched)
 }
 
@@ -127,10 +125,13 @@ fn save<E: Copy + Owned>(
     drafted = apply(edit state)
     if drafted.may_use_reserve() { tx.allow_when_full() }
     drafted
-  }) catch NoRoom(_) {
-    fail unfit(command, "its results don't fit in memory")
+  }) catch NoRoom(no_room) {
+    fail described(no_room, command)
   }) catch error.Error(failure) {
-    if failure.cause is :no_memory and failure.had_no_effect() { fail unfit(command, "{failure}") }
+    if failure.cause is :no_memory and failure.had_no_effect() {
+      fail described(NoRoom { reason: "{failure}" }, command)
+    }
+
     audit.log_unsaved(command.summary(), "{failure}")
     fail refusal.unsaved(failure.had_no_effect())
   }
@@ -143,12 +144,13 @@ fn save<E: Copy + Owned>(
   }
 }
 
-fn unfit(command: Edit, reason: LogLine) -> Unfit {
+// Adds what the editor has to know about the edit.
+fn described(no_room: NoRoom, command: Edit) -> NoRoom {
   may_change_routes = match command {
     :set_policy(name, _, _) => database.state().has_policy(name)
     :set_group(name, _) => database.state().groups.exists(name)
     else => command is :move_peer(_, _)
   }
 
-  Unfit { command: command.summary(), reason, may_change_routes }
+  NoRoom { ..no_room, command: command.summary(), may_change_routes }
 }

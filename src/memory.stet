@@ -4,6 +4,7 @@
 // stops any connection that needs more than a little.
 import runtime
 import system
+import ./refusal { NoRoom }
 
 // An edit of one policy takes at most about this much, with its line and the store's copies.
 const max_for_one_policy = 12 << 20
@@ -30,6 +31,11 @@ pub fn room() -> Int {
   used = lasting()
   spare = max(limit / 4 * 3 - used, limit / 16)
   max(min(spare, limit / 32 * 27 - used), negligible)
+}
+
+// `room` is what that returned as the edit began.
+pub fn check_results_fit(size: Int, room: Int) {
+  if size > room { fail NoRoom { reason: "its results don't fit in memory" } }
 }
 
 // The memory in use that doesn't belong to any one connection.

@@ -32,3 +32,8 @@ pub fn unsaved(had_no_effect: Bool) -> Refusal {
 pub data OverLimit { refusal: Refusal, culprit: Text }
 
 pub fn OverLimit.line(self) -> Text { "error {@refusal.word} {@culprit}\n" }
+
+// A command doesn't fit in memory, and has changed nothing. The editor makes room if it can and
+// tries again, and otherwise logs this and refuses it as `not_saved`. Until its line has been
+// parsed, it has no `command`, and could be any edit.
+pub data NoRoom { reason: LogLine, command: Text = "", may_change_routes: Bool = true }

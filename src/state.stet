@@ -3,6 +3,7 @@ import server/saved_state
 import server/store
 import ./groups { Groups, Uses }
 import ./items { Definition, Item, Items }
+import ./memory
 import ./names { Name }
 import ./policies { Policy }
 import ./refusal { OverLimit, Refusal }
@@ -297,8 +298,6 @@ spec fn Touched.is_difference(self, before: State, after: State) -> Bool {
     }
 }
 
-pub data NoRoom {}
-
 // Creates or replaces a group, and brings every policy that depends on it up to date, within `room`
 // bytes of memory. It may fail partway, and the store then discards its edits.
 pub fn State.set_group(edit self, name: Name, take items: Frozen<Items>, room: Int) -> Touched {
@@ -351,7 +350,7 @@ pub fn State.set_group(edit self, name: Name, take items: Frozen<Items>, room: I
     proof groups.gives_equivalent(@groups, definition, policy, previous)
     if policy.has_same_prefixes(previous) { continue }
     needed += policy.memory_to_save()
-    if needed > room { fail NoRoom {} }
+    memory.check_results_fit(needed, room)
     touched.prefixes_added += policy.prefix_count() - previous.prefix_count()
     @policies.put(stale, Frozen.of(policy))
     touched.policies.push(stale)
