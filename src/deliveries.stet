@@ -5,8 +5,9 @@ import net
 import tasks
 import server/saved_state
 import ./memory
+import ./names { Name }
 import ./policies { Policy }
-import ./state { Credentials, database }
+import ./state { Credentials, database, State }
 
 // A removed peer has this long to finish, which is just over its time to acknowledge one update.
 const removal_grace = 32s
@@ -53,10 +54,7 @@ pub fn Delivery.new(
   start: Frozen<Policy>?,
   target: Policy,
 ) -> Delivery {
-  // This is due once the policy is saved again, even with the same items, since that's another
-  // copy.
-  name = database.state().policy_name(login)
-  replaced = database.watch(state => not (name is some(policy) and state.has_policy(policy)))
+  replaced = watch_for_new_version(policy_to_watch(database.state(), login))
   delivery = Delivery { socket }
   Underway.add(socket, Update {
     login,
@@ -66,6 +64,21 @@ pub fn Delivery.new(
   })
 
   delivery
+}
+
+// A removed peer has no policy, so its last update is out of date from the start. But if another
+// peer has taken its name, that waits for a new version of the other's policy.
+fn policy_to_watch(state: State, login: Credentials) -> Name? {
+  (state.peer_through_renames(login) else state.peer(login.name))?.policy
+}
+
+// Returns a watch that's due once the policy is saved again or removed, or at once if there's none.
+// Even a save with the same items counts, since the state then has another copy, and the one that's
+// being sent takes memory of its own.
+fn watch_for_new_version(policy: Name?) -> saved_state.Watch {
+  // A watch is due at any save of a row that its test read, whatever the test would then say. So
+  // this test is here to read the policy's row, and not to wait for it to go.
+  database.watch(state => not (policy is some(name) and state.has_policy(name)))
 }
 
 // Cuts off the peers that are partway through an update to a version that has been replaced.
@@ -108,7 +121,9 @@ pub fn cut_off_removed() {
   }
 }
 
-pub fn is_removed(login: Credentials) -> Bool { database.state().session_policy(login) is none }
+pub fn is_removed(login: Credentials) -> Bool {
+  database.state().policy_through_renames(login) is none
+}
 
 fn cut_off(recipient: Recipient, reason: LogLine) {
   logging.warn("peer disconnected", [("reason", reason), ("peer", "{recipient.login.name}")])

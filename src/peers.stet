@@ -33,8 +33,9 @@ pub fn handle_connection(edit connection: listener.Connection) {
   // A session is for the name and token on the login line, and begins with the policy that they
   // gave.
   claim before push_updates(_, credentials, first) {
-    (any login_policy(asked) returned some(policy) { asked == credentials and policy == first })
-      and any listener.Connection.read_line returned line { is_login(line, credentials) }
+    (any read_policy_by_name(asked) returned some(policy) {
+      asked == credentials and policy == first
+    }) and any listener.Connection.read_line returned line { is_login(line, credentials) }
   }
 
   // Nothing else is sent but a refusal's fixed word, which doesn't say whether a name exists.
@@ -48,8 +49,8 @@ pub fn handle_connection(edit connection: listener.Connection) {
   // `denied` makes a peer drop its routes, so it's never said of a name and token that work.
   claim before refuse(_, refusal) {
     refusal is not :denied
-      or last login_policy returned none
-      or last saved_policy returned none
+      or last read_policy_by_name returned none
+      or last read_policy_through_renames returned none
       or any listener.Connection.read_line returned line { not is_well_formed_login(line) }
         and push_updates never called
   }
@@ -60,7 +61,7 @@ pub fn handle_connection(edit connection: listener.Connection) {
   name = Name.of(word) else return refuse(edit connection, :denied)
   credentials = Credentials { name, token_hash: tokens.hash(token) }
   source = auth_throttle.from_conn(connection.socket).unless_long_token_text(token)
-  match auth_throttle.attempt(source, () => login_policy(credentials)) {
+  match auth_throttle.attempt(source, () => read_policy_by_name(credentials)) {
     :valid(policy) => with Log = logging.ExtraFields { fields: [("peer", "{name}")] } {
       logging.info("peer connected")
 
@@ -114,7 +115,7 @@ fn push_updates(
   claim before push(_, _, number, _, _) { number == push.calls.size + 1 }
 
   // Each update is to this peer's own policy, or to nothing if it has been removed.
-  claim before saved_policy(asked) { asked == credentials }
+  claim before read_policy_through_renames(asked) { asked == credentials }
   claim before push(_, _, _, start, target) {
     if start is none { target == first } else { is_saved(target) }
   }
@@ -124,7 +125,7 @@ fn push_updates(
 
   // A peer is only denied once it has been removed, and has acknowledged that it has no routes.
   claim if fails Refusal.denied {
-    last saved_policy returned none
+    last read_policy_through_renames returned none
       and last push(_, _, _, _, target) returned _
       and reaches_nothing(target)
   }
@@ -135,7 +136,7 @@ fn push_updates(
   loop {
     invariant has_acknowledged(held) and number == push.calls.size
 
-    saved = saved_policy(credentials)
+    saved = read_policy_through_renames(credentials)
     current = saved else Frozen.of(Policy([], []))  // A peer that was removed loses its routes.
     if not current.has_same_prefixes(held) {
       number += 1
@@ -161,25 +162,26 @@ spec fn reaches_nothing(policy: Policy) -> Bool {
 
 // Whether this is what the latest read of the saved state gave the peer.
 spec fn is_saved(policy: Policy) -> Bool {
-  last saved_policy returned found
+  last read_policy_through_renames returned found
     and if found is some(saved) { saved == policy } else { policy.allowed.is_empty() }
 }
 
-fn login_policy(credentials: Credentials) -> Frozen<Policy>? {
+// A login has to give the peer's current name, but a session follows its peer through renames. Each
+// of those reads has its own function here, so that the claims above can refer to it.
+fn read_policy_by_name(credentials: Credentials) -> Frozen<Policy>? {
   claim any saved_state.Database<State>.state returned state {
-    result == state.policy_for(credentials)
+    result == state.policy_by_name(credentials)
   }
 
-  database.state().policy_for(credentials)
+  database.state().policy_by_name(credentials)
 }
 
-// A login has to give the peer's current name, but a session follows its peer through renames.
-fn saved_policy(credentials: Credentials) -> Frozen<Policy>? {
+fn read_policy_through_renames(credentials: Credentials) -> Frozen<Policy>? {
   claim any saved_state.Database<State>.state returned state {
-    result == state.session_policy(credentials)
+    result == state.policy_through_renames(credentials)
   }
 
-  database.state().session_policy(credentials)
+  database.state().policy_through_renames(credentials)
 }
 
 // Returns once the peer's prefixes may differ from `held`'s, which they may already.
@@ -201,11 +203,11 @@ fn log_unwatched(failure: error.Error) -> Refusal {
 
 // A watch only wakes for later saves, so this has to notice one that came while an `ack` was due.
 fn has_news(state: State, credentials: Credentials, held: Policy) -> Bool {
-  claim if state.session_policy(credentials) returns found {
+  claim if state.policy_through_renames(credentials) returns found {
     result == not (found is some(policy) and policy.reaches_same(held))
   }
 
-  current = state.session_policy(credentials) else return true
+  current = state.policy_through_renames(credentials) else return true
   not current.has_same_prefixes(held)
 }
 

@@ -410,20 +410,36 @@ spec fn State.differs_only_in_peer(self, before: State, peer: Name) -> Bool {
   }
 }
 
-// Returns a peer's policy, or none if there's no such peer or that isn't its token.
-pub fn State.policy_for(self, credentials: Credentials) -> Frozen<Policy>? {
+// Returns the peer that has this name now, if that's its token.
+fn State.peer_by_name(self, credentials: Credentials) -> Peer? {
+  peer = try @peers.get(credentials.name)
+  if peer.token_hash == credentials.token_hash { peer } else { none }
+}
+
+// Returns the peer that a connection signed in as, whatever it's called now, or none if it has been
+// removed.
+pub fn State.peer_through_renames(self, login: Credentials) -> Peer? {
+  claim result == if @session_peer(login) is some(name) { @peers.row(name) } else { none }
+
+  if @peer_by_name(login) is some(peer) { return peer }
+  @peer_by_name(Credentials { ..login, name: try @renamed.get(login.token_hash) })
+}
+
+fn State.policy_held_by(self, peer: Peer) -> Frozen<Policy> {
+  @policies.get(peer.policy) else panic("a policy stays while any peer has it")
+}
+
+// This is for a login, which has to give the peer's current name.
+pub fn State.policy_by_name(self, credentials: Credentials) -> Frozen<Policy>? {
   // The right token always works, no other does, and it only gives that peer's own policy.
   claim (result is not none) == (@peers.row(credentials.name)?.token_hash == credentials.token_hash)
   claim if result is not none { identical(result, @policy_of(credentials.name)) }
 
-  peer = try @peers.get(credentials.name)
-  if peer.token_hash != credentials.token_hash { return none }
-  @policies.get(peer.policy) else panic("a policy stays while any peer has it")
+  @policy_held_by(try @peer_by_name(credentials))
 }
 
-// The same, for a connection that has already signed in, and whose peer may have been renamed
-// since.
-pub fn State.session_policy(self, login: Credentials) -> Frozen<Policy>? {
+// This is for a connection that has already signed in.
+pub fn State.policy_through_renames(self, login: Credentials) -> Frozen<Policy>? {
   claim identical(result, if @session_peer(login) is some(name) { @policy_of(name) } else { none })
 
   // It only ever gives the policy of a peer that has this token.
@@ -431,14 +447,10 @@ pub fn State.session_policy(self, login: Credentials) -> Frozen<Policy>? {
     result is not none and @peers.row(name)?.token_hash == login.token_hash
   }
 
-  if @policy_for(login) is some(policy) { return policy }
-  @policy_for(Credentials { ..login, name: try @renamed.get(login.token_hash) })
+  @policy_held_by(try @peer_through_renames(login))
 }
 
-// The name of the policy that `session_policy` gives, if it gives one.
-pub fn State.policy_name(self, login: Credentials) -> Name? {
-  @peers.get(@renamed.get(login.token_hash) else login.name)?.policy
-}
+pub fn State.peer(self, name: Name) -> Peer? { @peers.get(name) }
 
 // The peer whose updates a connection gets, given what it signed in with.
 spec fn State.session_peer(self, login: Credentials) -> Name? {
