@@ -95,7 +95,7 @@ pub fn cut_off_all(is_worth_it: fn(Int) -> Bool) -> Bool {
 }
 
 fn holders() -> List<Recipient> {
-  Underway.recipients().filter(recipient => recipient.old_size > memory.negligible)
+  Underway.recipients().filter(recipient => recipient.old_size > memory.max_harmless_hold)
 }
 
 fn cut_off_and_wait(recipients: [Recipient]) -> Bool {

@@ -1,6 +1,7 @@
 // An operator's command line. A connection may hold very little once memory is nearly full, but
 // what's Frozen doesn't count as its own, so a long line is kept in Frozen pieces.
 import server/listener
+import ./memory
 
 const max_size = 1 << 20  // This fits a policy's 10,000 ranges, at their longest.
 const piece_size = 8 << 10
@@ -32,5 +33,7 @@ pub fn Line.is_query(self) -> Bool {
 
 // About the most that parsing it takes.
 pub fn Line.memory_to_parse(self) -> Int {
-  @pieces.sum(piece => piece.value.size + 128 * piece.value.words().count())
+  @pieces.sum(
+    piece => piece.value.size + memory.per_word_being_parsed * piece.value.words().count()
+  )
 }

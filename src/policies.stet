@@ -1,6 +1,7 @@
 // What a peer may reach: the ranges that an operator gave, and the prefixes that they come to.
 import bytes { Bytes }
 import u128 { U128 }
+import ./memory
 import ./prefixes { covers, is_smallest, Prefix }
 import ./ranges { Family, Range }
 import ./refusal { Refusal }
@@ -126,11 +127,17 @@ pub fn Policy.prefixes(self, family: Family) -> [Prefix] {
 
 pub fn Policy.prefix_count(self) -> Int { @ipv4.size + @ipv6.size }
 
-// About how much memory it takes.
-pub fn Policy.size(self) -> Int { 24 * @prefix_count() + 40 * (@allowed.size + @excluded.size) }
+fn Policy.range_count(self) -> Int { @allowed.size + @excluded.size }
 
-// A range takes up to 60 bytes more in each of the two copies that the store makes of a change.
-pub fn Policy.memory_to_save(self) -> Int { 512 + @size() + 120 * (@allowed.size + @excluded.size) }
+// About how much memory it takes.
+pub fn Policy.size(self) -> Int {
+  memory.per_prefix * @prefix_count() + memory.per_range * @range_count()
+}
+
+// The same, with what the store needs until it's saved.
+pub fn Policy.memory_to_save(self) -> Int {
+  @size() + memory.per_policy_being_saved + memory.per_range_being_saved * @range_count()
+}
 
 pub spec fn Policy.reaches(self, family: Family, address: U128) -> Bool {
   is_listed(@allowed, family, address) and not is_listed(@excluded, family, address)
