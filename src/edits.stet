@@ -20,14 +20,14 @@ pub fn make(command: Edit, room: Int) -> Reply {
   claim if succeeds { saved_state.Database.change returned _ }
 
   // What's changed is what the command asked for.
-  claim before State.set_policy(_, name, policy) {
+  claim before State.set_plain_policy(_, name, policy) {
     command is :set_policy(asked, allowed, excluded)
       and name == asked
       and are_ranges(allowed, policy.allowed)
       and are_ranges(excluded, policy.excluded)
   }
 
-  claim before State.define_policy(_, name, definition) {
+  claim before State.set_grouped_policy(_, name, definition) {
     command == :set_policy(name, definition.allowed.list, definition.excluded.list)
   }
 
@@ -42,7 +42,8 @@ pub fn make(command: Edit, room: Int) -> Reply {
   // And the edit is really made.
   claim if succeeds {
     match command {
-      :set_policy(_, _, _) => State.set_policy returned _ or State.define_policy returned _
+      :set_policy(_, _, _) =>
+        State.set_plain_policy returned _ or State.set_grouped_policy returned _
       :remove_policy(_) => State.remove_policy returned _
       :add_peer(_, _) => State.add_peer returned _
       :move_peer(_, _) => State.move_peer returned _
@@ -93,18 +94,18 @@ pub fn make(command: Edit, room: Int) -> Reply {
 fn set_policy(command: Edit, name: Name, allowed: [Item], excluded: [Item], room: Int) -> Reply {
   if plain_ranges(allowed) is some(allowed_ranges)
       and plain_ranges(excluded) is some(excluded_ranges) {
-    plain = Frozen.of(Policy.limited(allowed_ranges, excluded_ranges))
+    plain = Frozen.of(Policy.plain(allowed_ranges, excluded_ranges))
     prove are_ranges(allowed, plain.allowed) and are_ranges(excluded, plain.excluded)
     return save(command, state => {
-      touched = state.set_policy(name, plain)
+      touched = state.set_plain_policy(name, plain)
       policy_outcome(state, name, touched, room)
     })
   }
 
-  // This one is worked out inside its change, where no group can be edited meanwhile.
+  // A grouped policy is worked out inside its change, where no group can be edited meanwhile.
   definition = Frozen.of(Definition { allowed: Items(allowed), excluded: Items(excluded) })
   save(command, state => {
-    touched = state.define_policy(name, definition)
+    touched = state.set_grouped_policy(name, definition)
     policy_outcome(state, name, touched, room)
   })
 }

@@ -228,7 +228,7 @@ pub fn Groups.resolve(self, definition: Definition) -> Policy {
   (allowed_ranges, excluded_ranges) = (@write_out(allowed), @write_out(excluded))
   proof lists_as_written_out(self, allowed, allowed_ranges)
   proof lists_as_written_out(self, excluded, excluded_ranges)
-  Policy.reduced(allowed_ranges, excluded_ranges)
+  Policy.grouped(allowed_ranges, excluded_ranges)
 }
 
 // Returns the group, and all that contain it, directly or through others.

@@ -32,7 +32,7 @@ pub Items is StandIn {
   fn from_stand_in(take list: List<Item>) -> Items? { Items(list) }
 }
 
-// A policy as its operator wrote it.
+// A policy as its operator wrote it. This is only saved for a grouped one.
 pub data Definition { allowed: Items, excluded: Items }
 
 pub spec fn Definition.names(self, group: Name) -> Bool {

@@ -51,7 +51,10 @@ fn serve_and_edit(first: Policy, edits: [(Duration, Policy)]) {
 }
 
 fn set_policy(policy: Policy) {
-  _ = database.change(rules.no_caller(), (state, _) => state.set_policy("lab", Frozen.of(policy)))
+  _ = database.change(
+    rules.no_caller(),
+    (state, _) => state.set_plain_policy("lab", Frozen.of(policy)),
+  )
 }
 
 // What the peer does with an update.

@@ -1,4 +1,15 @@
-// What a peer may reach: the ranges that an operator gave, and the prefixes that they come to.
+// What a peer may reach: some ranges, and the prefixes that they come to.
+//
+// There are two kinds of policy, which differ in where the operator's own words are kept.
+//
+// - A plain policy has only ranges. Its Policy keeps them as they were written, so nothing else is
+//   saved for it, and it can be worked out without looking at the State.
+// - A grouped policy names at least one group. What was written is saved as a Definition, and its
+//   Policy is worked out again whenever one of those groups changes. That keeps only the ranges
+//   that are left after the exclusions, so a large group isn't copied into every policy that names
+//   it.
+//
+// Peers are served in the same way from either.
 import bytes { Bytes }
 import u128 { U128 }
 import ./memory
@@ -10,8 +21,11 @@ import ./spans { is_in, Span }
 const max_prefixes = 100_000
 
 pub type Policy {
+  // In both kinds, these are the ranges that are saved, and that the prefixes are worked out from.
+  // For what the operator wrote, call `State.definition`.
   pub readonly allowed: List<Range>,
   pub readonly excluded: List<Range>,
+
   ipv4: List<Prefix>,
   ipv6: List<Prefix>,
 }
@@ -49,9 +63,9 @@ pub fn Policy.new(take allowed: List<Range>, take excluded: List<Range>) -> Poli
   }
 }
 
-// The same, for ranges that an operator gave. Those may come to millions of prefixes, which are
-// counted before any is built.
-pub fn Policy.limited(take allowed: List<Range>, take excluded: List<Range>) -> Policy {
+// Keeps the ranges as they were written. They may come to millions of prefixes, which are counted
+// before any is built.
+pub fn Policy.plain(take allowed: List<Range>, take excluded: List<Range>) -> Policy {
   claim if succeeds {
     result.allowed == old allowed and result.excluded == old excluded
   }
@@ -60,9 +74,9 @@ pub fn Policy.limited(take allowed: List<Range>, take excluded: List<Range>) -> 
   Policy(allowed, excluded)
 }
 
-// Returns a policy that reaches the same addresses as `Policy(allowed, excluded)`, but keeps only
-// the ranges that are left. So a large group isn't copied into every policy that names it.
-pub fn Policy.reduced(allowed: [Range], excluded: [Range]) -> Policy {
+// Takes a Definition's ranges, with its groups written out. The result reaches the same addresses
+// as `Policy(allowed, excluded)`, but keeps only the ranges that are left.
+pub fn Policy.grouped(allowed: [Range], excluded: [Range]) -> Policy {
   claim if succeeds {
     every family: Family {
       every address: U128 {

@@ -27,8 +27,8 @@ pub type State {
   peers: store.Table<Name, Peer, store.InMemory, PeerIndexes> = store.Table(max_rows: max_peers),
   pub readonly groups: Groups = Groups(),
 
-  // The policies that name groups, as they were written. Their rows in `policies` have what they
-  // come to, and are saved in the same change as any edit to those groups.
+  // The grouped policies (see policies.stet), as they were written. Their rows in `policies` have
+  // what they come to, and are saved in the same change as any edit to those groups.
   definitions: store.Table<Name, Frozen<Definition>, store.InMemory, Uses> = store.Table(),
 
   // The latest name of each peer that has been renamed, so that its connections can still find it.
@@ -207,6 +207,8 @@ pub fn State.each_policy<E>(self, visit: fn(Name) fails E) {
 // Returns a policy as it was written.
 pub fn State.definition(self, name: Name) -> Frozen<Definition> {
   if @definitions.get(name) is some(definition) { return definition }
+
+  // It's plain, so its Policy has the ranges as they were written.
   policy = @policy(name)
   Frozen.of(Definition {
     allowed: Items(policy.allowed.map(range => Item.range(range))),
@@ -214,8 +216,9 @@ pub fn State.definition(self, name: Name) -> Frozen<Definition> {
   })
 }
 
-// Creates or replaces a policy. Returns the peers whose prefixes that changes.
-pub fn State.set_policy(edit self, name: Name, take policy: Frozen<Policy>) -> Touched {
+// Creates or replaces a policy of either kind with a plain one. Returns the peers whose prefixes
+// that changes.
+pub fn State.set_plain_policy(edit self, name: Name, take policy: Frozen<Policy>) -> Touched {
   // The limit is README.md's, written out so that a slip in `max_policies` is noticed.
   claim fails == (not (old @policies).has(name) and (old @policies).size() >= 100_000)
   claim if fails { identical(self, old self) }
@@ -237,8 +240,12 @@ pub fn State.set_policy(edit self, name: Name, take policy: Frozen<Policy>) -> T
   touched
 }
 
-// The same, for a policy that names groups.
-pub fn State.define_policy(edit self, name: Name, take definition: Frozen<Definition>) -> Touched {
+// The same, with a grouped one.
+pub fn State.set_grouped_policy(
+  edit self,
+  name: Name,
+  take definition: Frozen<Definition>,
+) -> Touched {
   claim if fails { identical(self, old self) }
   claim if succeeds { identical(@definitions.row(name), some(old definition)) }
   claim if succeeds {

@@ -1,7 +1,7 @@
 // Ada has the policy lab, and nobody has office. Neither policy allows anything.
 fn sample_state() -> State {
   var state = State {}
-  for name in ["lab", "office"] { _ = state.set_policy(name, Frozen.of(Policy([], []))) }
+  for name in ["lab", "office"] { _ = state.set_plain_policy(name, Frozen.of(Policy([], []))) }
   state.add_peer("ada", peer_with("lab"))
   state
 }
