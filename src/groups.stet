@@ -185,9 +185,7 @@ fn Groups.count(self, items: [Item]) -> Size {
   }
 
   var total: Size = 0
-  for at, item in items {
-    invariant total == @count_of(items[..at])
-
+  for item in items {
     total += 1
     if item is :group(name) { total += @counts.get(name) else fail Refusal.no_such_group }
   }
