@@ -92,10 +92,7 @@ pub fn make(command: Edit, room: Int) -> Reply {
 }
 
 fn set_policy(command: Edit, name: Name, allowed: [Item], excluded: [Item], room: Int) -> Reply {
-  if plain_ranges(allowed) is some(allowed_ranges)
-      and plain_ranges(excluded) is some(excluded_ranges) {
-    plain = Frozen.of(Policy.plain(allowed_ranges, excluded_ranges))
-    prove are_ranges(allowed, plain.allowed) and are_ranges(excluded, plain.excluded)
+  if plain_policy(allowed, excluded) is some(plain) {
     return save(command, state => {
       touched = state.set_plain_policy(name, plain)
       policy_outcome(state, name, touched, room)
@@ -108,6 +105,15 @@ fn set_policy(command: Edit, name: Name, allowed: [Item], excluded: [Item], room
     touched = state.set_grouped_policy(name, definition)
     policy_outcome(state, name, touched, room)
   })
+}
+
+// Returns none if any item is a group.
+fn plain_policy(allowed: [Item], excluded: [Item]) -> Frozen<Policy>? {
+  claim if succeeds and result is some(policy) {
+    are_ranges(allowed, policy.allowed) and are_ranges(excluded, policy.excluded)
+  }
+
+  Frozen.of(Policy.plain(try plain_ranges(allowed), try plain_ranges(excluded)))
 }
 
 // Fails if the policy that has just been set doesn't fit.
